@@ -1,0 +1,106 @@
+// Where a route lies on the plan, and the line that people walk up it. A station is a distance
+// along that line, from the foot.
+import math { pi }
+import ../geometry/vector { Segment, Vector }
+import ./design { Design }
+import ./route { Hand }
+
+pub data Flight {
+  // The middle of its lower end.
+  start: Vector,
+
+  ahead: Vector,
+  length: F64,
+  station: F64,
+}
+
+// The square between two flights. The walking line goes round its inner corner in a quarter circle.
+pub data Turn {
+  hand: Hand,
+  inner_corner: Vector,
+
+  // The direction of the flight below, and the one from that flight's inner edge to its outer.
+  ahead: Vector,
+  outward: Vector,
+
+  station: F64,
+}
+
+pub data Course { flights: List<Flight>, turns: List<Turn>, width: F64, inset: F64, length: F64 }
+
+pub type Piece = flight(Int) | turn(Int)
+
+// The length of the walking line through one turn.
+pub fn arc_length(inset: F64) -> F64 { inset * pi / 2.0 }
+
+// Lays the route out from the top down, since that's the end that's fixed.
+pub fn Course.new(design: Design) -> Course {
+  (route, width, inset) = (design.route, F64(design.width), design.walking_inset())
+  length = F64(route.flights.sum()) + F64(route.turns.size) * arc_length(inset)
+  var course = Course { flights: [], turns: [], width, inset, length }
+  var at = head(design), ahead = route.arrival.outward()
+
+  for index, run in reverse route.flights {
+    station = F64(route.flights[..index].sum()) + F64(index) * arc_length(inset)
+    at -= ahead * F64(run)
+    course.flights.insert(0, Flight { start: at, ahead, length: F64(run), station })
+    if index == 0 { break }
+
+    hand = route.turns[index - 1]
+    (inner_corner, outward) = (at + hand.of(ahead) * width / 2.0, -ahead)
+    ahead = -hand.of(ahead)
+    at = inner_corner + outward * width / 2.0
+    turn = Turn { hand, inner_corner, ahead, outward, station: station - arc_length(inset) }
+    course.turns.insert(0, turn)
+  }
+
+  course
+}
+
+// The middle of the stair's top end, on the opening's edge.
+fn head(design: Design) -> Vector {
+  (opening, edge) = (design.house.opening(), design.route.arrival)
+  corner = match edge {
+    :top | :left => opening.low
+    :right => Vector(opening.high.x, opening.low.y)
+    :bottom => Vector(opening.low.x, opening.high.y)
+  }
+
+  corner + edge.along() * (F64(design.route.offset) + F64(design.width) / 2.0)
+}
+
+pub fn Course.arc(self) -> F64 { arc_length(@inset) }
+
+pub fn Course.outer_corner(self, turn: Turn) -> Vector {
+  turn.inner_corner + (turn.ahead + turn.outward) * @width
+}
+
+pub fn Course.piece_at(self, station: F64) -> Piece {
+  for index, turn in @turns {
+    if station <= turn.station { return :flight(index) }
+    if station < turn.station + @arc() { return :turn(index) }
+  }
+
+  :flight(@turns.size)
+}
+
+// The line that goes squarely across a flight at a station, from its left side to its right.
+pub fn Course.across(self, flight: Flight, station: F64) -> Segment {
+  middle = flight.start + flight.ahead * (station - flight.station)
+  half = flight.ahead.to_right() * @width / 2.0
+  Segment(middle - half, middle + half)
+}
+
+pub fn Course.walking_point(self, station: F64) -> Vector {
+  match @piece_at(station) {
+    :flight(index) => {
+      from_left = if @turns.first()?.hand == :left { @inset } else { @width - @inset }
+      @across(@flights[index], station).at(from_left / @width)
+    }
+    :turn(index) => {
+      turn = @turns[index]
+      angle = (station - turn.station) / @inset
+      turn.inner_corner + (turn.outward * angle.cos() + turn.ahead * angle.sin()) * @inset
+    }
+  }
+}
