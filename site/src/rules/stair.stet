@@ -1,0 +1,110 @@
+// Sets a design out as steps.
+import ../geometry/polygon
+import ../geometry/vector { Segment, Vector }
+import ./course { Course }
+import ./design { Design, widest_spread }
+import ./fan
+import ./spacing { Micrometers }
+
+pub data Step {
+  // The lowest step is number 1.
+  key number: Int,
+
+  // The rise up to it, and the height of its top above the lower floor.
+  rise: Int,
+  level: Int,
+
+  // Where its front edge crosses the walking line, and how far it is from there to the next one.
+  station: F64,
+  going: Micrometers,
+
+  // Its own front edge and the next step's, from left to right.
+  front: Segment,
+  back: Segment,
+
+  // The part that's seen from above, and can be trodden on.
+  outline: List<Vector>,
+}
+
+// The last rise is to the upper floor, so there's one more rise than there are steps.
+pub data Stair { design: Design, course: Course, rises: List<Int>, steps: List<Step>, spread: Int }
+
+pub fn set_out(design: Design) -> Stair {
+  claim result.rises.size == design.rise_count and result.steps.size == design.rise_count - 1
+  claim result.rises.sum() == design.house.floor_height
+  claim every one in result.rises {
+    every other in result.rises { one - other <= 1 }
+  }
+
+  claim every i, step in result.steps {
+    step.number == i + 1
+      and step.rise == result.rises[i]
+      and step.level == result.rises[..i + 1].sum()
+  }
+
+  claim every step in result.steps { step.going == result.steps[0].going }
+
+  course = Course(design)
+  rises = spacing.rises(design.house.floor_height, design.rise_count)
+  levels = spacing.levels(rises)
+  marks = spacing.stations(polygon.round(course.length * 1000.0), design.rise_count - 1)
+  stations = marks.map(mark => F64(mark) / 1000.0)
+  spread = design.spread else least_spread(course, stations, design.limits.inner_end)
+  edges = fan.front_edges(course, stations, spread)
+  steps = List.filled_by(design.rise_count - 1, i => Step {
+    number: i + 1,
+    rise: rises[i],
+    level: levels[i],
+    station: stations[i],
+    going: marks[i + 1] - marks[i],
+    front: edges[i].line,
+    back: edges[i + 1].line,
+    outline: fan.outline(course, edges[i], edges[i + 1]),
+  })
+
+  Stair { design, course, rises, steps, spread }
+}
+
+// Square steps are the easiest to make, so this tapers no more of them than the limit calls for.
+// If no spread meets the limit, it gives the one that comes closest.
+fn least_spread(course: Course, stations: [F64], limit: Int) -> Int {
+  var best = 0, best_width = -1
+  for spread in 0..=widest_spread {
+    edges = fan.front_edges(course, stations, spread)
+    widths = List.filled_by(edges.size - 1, i => narrowest(edges[i].line, edges[i + 1].line))
+    width = widths.min() else panic("a stair has steps")
+    if width >= limit { return spread }
+    if width > best_width { (best, best_width) = (spread, width) }
+  }
+
+  best
+}
+
+fn narrowest(front: Segment, back: Segment) -> Int { polygon.round_down(front.gap_to(back)) }
+
+// The depth where the step is narrowest. It's measured straight across, and not along the string,
+// since a slanting end is longer than the foothold that it gives.
+pub fn Step.inner_end(self) -> Int { narrowest(@front, @back) }
+
+pub fn Step.is_tapered(self) -> Bool {
+  (@front.offset_of(@back.from) - @front.offset_of(@back.to)).abs() >= 0.5 or @outline.size > 4
+}
+
+// The station that's this fraction of the way from its front edge to its back.
+pub fn Step.station_at(self, fraction: F64) -> F64 { @station + F64(@going) / 1000.0 * fraction }
+
+// The depth of each step along the walking line, in millimeters.
+pub fn Stair.going(self) -> F64 { F64(@steps[0].going) / 1000.0 }
+
+pub fn Stair.lowest_rise(self) -> Int { @rises.min() else panic("a stair has rises") }
+pub fn Stair.highest_rise(self) -> Int { @rises.max() else panic("a stair has rises") }
+fn Stair.mean_rise(self) -> F64 { F64(@rises.sum()) / F64(@rises.size) }
+
+// Two rises and a going, which on an easy stair come to an ordinary pace of 600 to 650 mm.
+pub fn Stair.pace(self) -> Int { polygon.round(2.0 * @mean_rise() + @going()) }
+
+pub fn Stair.pitch_degrees(self) -> F64 { @mean_rise().atan2(@going()).to_degrees() }
+
+pub fn Stair.narrowest_step(self) -> read Step {
+  @steps.min_by(step => step.inner_end()) else panic("a stair has steps")
+}

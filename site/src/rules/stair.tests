@@ -1,0 +1,87 @@
+import ./samples { Choices, is_at }
+
+test "a straight stair has square steps" {
+  stair = set_out(samples.straight())
+  expect stair.going() == 250.0 and stair.pace() == 650
+  expect stair.steps.all(step => not step.is_tapered() and step.inner_end() == 250)
+  expect is_at(stair.steps[2].front.from, 1000.0, 0.0) and stair.steps[2].level == 600
+}
+
+test "with no flights to share the turn, its steps meet at the corner" {
+  stair = set_out(samples.three_winders())
+  expect stair.steps.map(step => step.inner_end()) == [0, 0, 0]
+
+  // 900 × tan 30° is 519.6.
+  expect is_at(stair.steps[1].front.from, 0.0, 380.4)
+  expect is_at(stair.steps[1].back.from, 380.4, 0.0)
+  expect stair.steps[1].outline.any(corner => is_at(corner, 0.0, 0.0))
+}
+
+test "no more steps are tapered than the limit calls for" {
+  var design = Design {}
+  design.limits.inner_end = 120
+  stair = set_out(design)
+  expect stair.narrowest_step().inner_end() >= 120
+
+  design.spread = stair.spread - 1
+  expect set_out(design).narrowest_step().inner_end() < 120
+}
+
+test "a spread tapers that many more steps on each side of the turn" {
+  spread = each(0..=3)
+  stair = set_out(Design { spread })
+
+  // The going is 262, and the turn is from 1150 to 1818, so steps 5 to 7 touch it.
+  tapered = stair.steps.filter(step => step.is_tapered()).map(step => step.number)
+  expect tapered == List.filled_by(3 + 2 * spread, i => 5 - spread + i)
+}
+
+test "however it's fanned, each edge crosses the walking line at its station" (choices: Choices) {
+  stair = set_out(choices.design())
+  for i, step in stair.steps {
+    even_share = stair.course.length / F64(stair.steps.size)
+    expect step.front.distance_to(stair.course.walking_point(even_share * F64(i))) < 0.05
+    expect step.back.distance_to(stair.course.walking_point(even_share * F64(i + 1))) < 0.05
+  }
+}
+
+fn are_crossed(one: Segment, other: Segment) -> Bool {
+  straddles(one, other) and straddles(other, one)
+}
+
+fn straddles(one: Segment, line: Segment) -> Bool {
+  (start, end) = (line.offset_of(one.from), line.offset_of(one.to))
+  min(start, end) < -polygon.hair and max(start, end) > polygon.hair
+}
+
+fn is_on_stair(course: Course, point: Vector) -> Bool {
+  squares = course.turns.map(turn => polygon.bounds([turn.inner_corner, course.outer_corner(turn)]))
+  runs = course.flights.map(flight => polygon.bounds([
+    course.across(flight, flight.station).from,
+    course.across(flight, flight.station + flight.length).to,
+  ]))
+  (squares + runs).any(piece => piece.overshoot(point) < polygon.hair)
+}
+
+test "the steps cover the flights and turns exactly, and no edges cross" (choices: Choices) {
+  design = choices.design()
+  stair = set_out(design)
+  floor_area = design.width * (design.route.flights.sum() + design.width * design.route.turns.size)
+
+  // The foot may be a few hundredths of a millimeter in, which is under 200 mm².
+  expect stair.steps.sum(step => polygon.area(step.outline)).is_near(F64(floor_area), 200.0)
+  for step in stair.steps {
+    expect not are_crossed(step.front, step.back)
+    for part in 0..=20 {
+      expect is_on_stair(stair.course, step.front.at(F64(part) / 20.0))
+    }
+  }
+}
+
+test "the top step ends at the opening's edge" (choices: Choices) {
+  stair = set_out(choices.design())
+  (opening, outward) = (stair.design.house.opening(), choices.arrival.outward())
+  edge = max(opening.low.dot(outward), opening.high.dot(outward))
+  back = stair.steps[stair.steps.size - 1].back
+  expect back.from.dot(outward).is_near(edge, 0.01) and back.to.dot(outward).is_near(edge, 0.01)
+}
