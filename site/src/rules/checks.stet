@@ -1,0 +1,119 @@
+// Holds a stair up against the builder's limits.
+import ../geometry/polygon
+import ./design { Limits }
+import ./headroom
+import ./stair { Stair, Step }
+
+// What's measured on a step, in millimeters. Each figure is rounded toward the worse side.
+pub data Reading {
+  key number: Int,
+
+  // It's none if there's only the opening overhead.
+  headroom: Int?,
+
+  inner_end: Int,
+  past_wall: Int,
+}
+
+// What a single step can have wrong with it.
+pub type Flaw = low | narrow | in_wall
+
+pub type Fault =
+  | steps(flaw: Flaw, numbers: List<Int>)
+  | rise_too_high
+  | going_too_short
+  | foot_too_near_wall
+  | opening_outside_room
+
+pub data Report { readings: List<Reading>, floor_at_foot: Int, faults: List<Fault> }
+
+pub fn inspect(stair: Stair) -> Report {
+  spec limits = stair.design.limits
+  claim result.readings.size == stair.steps.size
+  claim every i, reading in result.readings { reading.number == stair.steps[i].number }
+
+  // No step that's short of headroom, or too narrow, goes unnamed.
+  claim every reading in result.readings {
+    if reading.headroom is some(height) and height < limits.headroom {
+      is_named(result.faults, :low, reading.number)
+    }
+  }
+
+  claim every reading in result.readings {
+    if reading.inner_end < limits.inner_end { is_named(result.faults, :narrow, reading.number) }
+  }
+
+  readings = stair.steps.map(step => measure(stair, step))
+  floor_at_foot = floor_in_front(stair)
+  faults = step_faults(readings, stair.design.limits) + stair_faults(stair, floor_at_foot)
+  Report { readings, floor_at_foot, faults }
+}
+
+spec fn is_named(faults: [Fault], flaw: Flaw, number: Int) -> Bool {
+  any fault in faults {
+    fault is :steps(named, numbers) and named == flaw and numbers.has(number)
+  }
+}
+
+fn measure(stair: Stair, step: Step) -> Reading {
+  room = stair.design.house.room()
+  furthest =
+    step.outline.map(corner => room.overshoot(corner)).max() else panic("a step has corners")
+  Reading {
+    number: step.number,
+    headroom: headroom.pinch(stair, step)?.headroom,
+    inner_end: step.inner_end(),
+    past_wall: max(0, polygon.round_up(furthest)),
+  }
+}
+
+// The distance from the first step to the wall that it faces.
+fn floor_in_front(stair: Stair) -> Int {
+  (room, first) = (stair.design.house.room(), stair.course.flights[0])
+  wall = min(room.low.dot(first.ahead), room.high.dot(first.ahead))
+  max(0, polygon.round_down(first.start.dot(first.ahead) - wall))
+}
+
+pub fn Reading.has(self, flaw: Flaw, limits: Limits) -> Bool {
+  match flaw {
+    :low => @headroom is some(height) and height < limits.headroom
+    :narrow => @inner_end < limits.inner_end
+    :in_wall => @past_wall > 0
+  }
+}
+
+fn step_faults(readings: [Reading], limits: Limits) -> List<Fault> {
+  // A step is only named for a flaw that it has.
+  claim every fault in result {
+    fault is :steps(flaw, numbers) and every number in numbers {
+      any reading in readings { reading.number == number and reading.has(flaw, limits) }
+    }
+  }
+
+  var faults = List<Fault>()
+  for flaw in Flaw.all {
+    numbers = readings.filter(reading => reading.has(flaw, limits)).map(reading => reading.number)
+    if not numbers.is_empty() { faults.push(:steps(flaw, numbers)) }
+  }
+
+  faults
+}
+
+fn stair_faults(stair: Stair, floor_at_foot: Int) -> List<Fault> {
+  (house, limits) = (stair.design.house, stair.design.limits)
+  var faults = List<Fault>()
+  if stair.highest_rise() > limits.rise { faults.push(:rise_too_high) }
+  if stair.going() < F64(limits.going) { faults.push(:going_too_short) }
+  if floor_at_foot < limits.floor_at_foot { faults.push(:foot_too_near_wall) }
+  if house.room().overshoot(house.opening().high) > 0.0 { faults.push(:opening_outside_room) }
+  faults
+}
+
+pub fn Report.fits(self) -> Bool { @faults.is_empty() }
+
+// The step that has the least headroom, if any of them is under the ceiling.
+pub fn Report.lowest(self) -> Reading? {
+  @readings
+    .filter(reading => reading.headroom is not none)
+    .min_by(reading => reading.headroom else 0)
+}

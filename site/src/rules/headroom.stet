@@ -1,0 +1,56 @@
+// Headroom is measured plumb, from the pitch line up to the ceiling. The pitch line joins the
+// steps' front edges, so over each step it climbs by the next rise. Every part of a step's width
+// counts, since people don't all keep to the walking line.
+import ../geometry/polygon { Bounds }
+import ../geometry/vector { Segment, Vector }
+import ./stair { Stair, Step }
+
+// The part of a step that has ceiling over it, in fractions of the way from its front to its back.
+pub data Cover { from: F64, to: F64 }
+
+// The place on a step that has the least headroom.
+pub data Pinch { station: F64, pitch_height: Int, headroom: Int }
+
+// It's none if all of the step is under the opening.
+pub fn cover(step: Step, opening: Bounds) -> Cover? {
+  var fractions = List<F64>()
+  for edge in polygon.sides(opening.corners()) {
+    beyond = polygon.clip(step.outline, point => edge.offset_of(point) - polygon.hair / 10.0)
+    fractions.extend(beyond.filter_map(corner => progress(step, corner)))
+  }
+
+  Cover { from: try fractions.min(), to: try fractions.max() }
+}
+
+// How far a point is from a step's front to its back. It's none where those two meet.
+fn progress(step: Step, point: Vector) -> F64? {
+  (behind, before) = (step.front.offset_of(point).abs(), step.back.offset_of(point).abs())
+  if behind + before < polygon.hair { none } else { behind / (behind + before) }
+}
+
+// The floor in front of the stair, as if it were step 0. The pitch line begins there.
+pub fn approach(stair: Stair) -> Step {
+  (first, back) = (stair.steps[0], stair.steps[0].front)
+  pace = stair.course.flights[0].ahead * stair.going()
+  front = Segment(back.from - pace, back.to - pace)
+  outline: List<Vector> = [front.from, front.to, back.to, back.from]
+  station = first.station - stair.going()
+  Step { number: 0, rise: 0, level: 0, station, going: first.going, front, back, outline }
+}
+
+// It's none if there's no ceiling to meet. The first step also answers for the stride up to it.
+pub fn pinch(stair: Stair, step: Step) -> Pinch? {
+  own = pinch_over(stair, step)
+  if own is none and step.number == 1 { pinch_over(stair, approach(stair)) } else { own }
+}
+
+fn pinch_over(stair: Stair, step: Step) -> Pinch? {
+  house = stair.design.house
+  covered = try cover(step, house.opening())
+  pitch_height = step.level + polygon.round_up(F64(stair.rises[step.number]) * covered.to)
+  Pinch {
+    station: step.station_at(covered.to),
+    pitch_height,
+    headroom: house.ceiling() - pitch_height,
+  }
+}

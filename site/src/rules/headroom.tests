@@ -1,0 +1,47 @@
+import ./design { Design }
+import ./samples { Choices }
+import ./stair { set_out }
+
+fn headrooms(design: Design) -> List<Int?> {
+  stair = set_out(design)
+  stair.steps.map(step => pinch(stair, step)?.headroom)
+}
+
+test "headroom is least on the pitch line, right under the opening's edge" {
+  // The ceiling is at 2400. Two fifths of the way over step 3, the pitch line is at 680.
+  expect headrooms(samples.straight())[..5] == [2000, 1800, 1720, none, none]
+}
+
+test "an edge that's exactly over a step's front leaves that step open" {
+  var design = samples.straight()
+  (design.house.opening_left, design.house.opening_x) = (1000, 2500)
+  expect headrooms(design)[..3] == [2000, 1800, none]
+}
+
+test "a stair that's a millimeter wider than its opening runs into the floor above" {
+  var design = samples.straight()
+  design.width = 900
+  expect headrooms(design)[11] is none
+  design.width = 901
+  expect headrooms(design)[11] == -200
+}
+
+test "an edge just in front of the stair counts against the first step" {
+  var design = samples.straight()
+  (design.house.opening_left, design.house.opening_x) = (450, 3050)
+  expect headrooms(design)[..2] == [2240, none]
+  (design.house.opening_left, design.house.opening_x) = (200, 3300)
+  expect headrooms(design)[0] is none
+}
+
+test "no step is given more headroom than there is over any of its corners" (choices: Choices) {
+  stair = set_out(choices.design())
+  house = stair.design.house
+  for step in stair.steps {
+    if step.outline.any(corner => house.opening().overshoot(corner) > polygon.hair) {
+      found = pinch(stair, step) else panic("step {step.number} is under the ceiling")
+      over_tread = house.ceiling() - step.level
+      expect over_tread - stair.rises[step.number] <= found.headroom <= over_tread
+    }
+  }
+}
