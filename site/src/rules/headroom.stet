@@ -16,16 +16,16 @@ pub fn cover(step: Step, opening: Bounds) -> Cover? {
   var fractions = List<F64>()
   for edge in polygon.sides(opening.corners()) {
     beyond = polygon.clip(step.outline, point => edge.offset_of(point) - polygon.hair / 10.0)
-    fractions.extend(beyond.filter_map(corner => progress(step, corner)))
+    fractions.extend(beyond.map(corner => progress(step, corner)))
   }
 
   Cover { from: try fractions.min(), to: try fractions.max() }
 }
 
-// How far a point is from a step's front to its back. It's none where those two meet.
-fn progress(step: Step, point: Vector) -> F64? {
+// How far a point is from a step's front to its back. Where the two meet, it's the back.
+fn progress(step: Step, point: Vector) -> F64 {
   (behind, before) = (step.front.offset_of(point).abs(), step.back.offset_of(point).abs())
-  if behind + before < polygon.hair { none } else { behind / (behind + before) }
+  if behind + before < polygon.hair { 1.0 } else { behind / (behind + before) }
 }
 
 // The floor in front of the stair, as if it were step 0. The pitch line begins there.

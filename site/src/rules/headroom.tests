@@ -1,4 +1,5 @@
 import ./design { Design }
+import ./route { Route }
 import ./samples { Choices }
 import ./stair { set_out }
 
@@ -44,4 +45,9 @@ test "no step is given more headroom than there is over any of its corners" (cho
       expect over_tread - stair.rises[step.number] <= found.headroom <= over_tread
     }
   }
+}
+
+test "the very tip of a winder counts, if it's under the ceiling" {
+  design = Design { route: Route(:left, 0, [1, 0], [:right]), width: 550, rise_count: 10 }
+  expect headrooms(design)[8] == -240
 }

@@ -1,0 +1,93 @@
+// The shape that each tread is cut to, and the smallest board that it can be cut from.
+import ../geometry/polygon
+import ../geometry/vector { Segment, Vector }
+import ./stair { Stair, Step }
+
+// A rectangle on the plan, in whole millimeters, whose length runs along `grain`.
+pub data Board { length: Int, width: Int, grain: Vector, origin: Vector }
+
+// A tread, top side up on its board. Its corners are measured from the board's top left corner.
+pub data Tread { key number: Int, board: Board, corners: List<Vector> }
+
+pub fn treads(stair: Stair) -> List<Tread> { stair.steps.map(step => tread(stair, step)) }
+
+fn tread(stair: Stair, step: Step) -> Tread {
+  corners = polygon.tidy(cut_outline(stair, step))
+  front = step.front.direction()
+  board = if stair.design.timber.is_grain_along_front {
+    board_along(corners, front)
+  } else {
+    smallest_board(corners, front)
+  }
+
+  Tread { number: step.number, board, corners: corners.map(corner => board.place(corner)) }
+}
+
+// What's seen of the step, and the strip of it that lies under the next one's nosing. The top step
+// has no such strip, since it stops against the opening's edge.
+fn cut_outline(stair: Stair, step: Step) -> List<Vector> {
+  nosing = F64(stair.design.timber.nosing)
+  if nosing == 0.0 { return step.outline }
+  above = stair.steps.get(step.number) else return step.outline
+  strip = polygon.clip(above.outline, point => nosing - step.back.offset_of(point))
+
+  // The strip begins with the edge that the two share, and the rest of it takes that edge's place.
+  shared = polygon.sides(step.outline).find(Segment(step.back.to, step.back.from))
+    else panic("an outline has its step's back edge")
+  step.outline[..=shared] + strip[2..] + step.outline[shared + 1..]
+}
+
+// The smallest rectangle round a polygon has a side along its convex hull, and so in line with two
+// of its corners. A tread has so few that every pair can be tried. In a tie, the front edge wins.
+fn smallest_board(corners: [Vector], front: Vector) -> Board {
+  var best = board_along(corners, lengthwise(corners, front, front))
+  for i, one in corners {
+    for other in corners[..i] {
+      if (other - one).length() < polygon.hair { continue }
+      board = board_along(corners, lengthwise(corners, (other - one).unit(), front))
+      if board.area() < best.area() { best = board }
+    }
+  }
+
+  best
+}
+
+// Of the four directions square to `axis`, the one that lays the board flat with its front toward
+// the reader.
+fn lengthwise(corners: [Vector], axis: Vector, front: Vector) -> Vector {
+  board = board_along(corners, axis)
+  long_way = if board.length >= board.width { axis } else { axis.to_right() }
+  if long_way.dot(front) < 0.0 { -long_way } else { long_way }
+}
+
+fn board_along(corners: [Vector], grain: Vector) -> Board {
+  box = polygon.bounds(corners.map(corner => corner.seen_along(grain)))
+  (length, width) = (polygon.round_up(box.extent().x), polygon.round_up(box.extent().y))
+
+  // What the rounding adds is left at the right and far edges, since the others are marked from.
+  Board { length, width, grain, origin: Vector(box.low.x, box.high.y - F64(width)) }
+}
+
+pub fn Board.area(self) -> Int { @length * @width }
+
+// Where a point of the plan falls on the board.
+pub fn Board.place(self, point: Vector) -> Vector { point.seen_along(@grain) - @origin }
+
+// How to mark one corner on the board: along from its left end, and up from its near edge.
+pub data Mark { key letter: Text, along: Int, up: Int, to_next: Int, degrees: F64 }
+
+pub fn Tread.marks(self) -> List<Mark> {
+  sides = polygon.sides(@corners)
+  List.filled_by(sides.size, i => Mark {
+    letter: "{Char('A' + u8(i))}",
+    along: polygon.round(sides[i].from.x),
+    up: polygon.round(F64(@board.width) - sides[i].from.y),
+    to_next: polygon.round(sides[i].length()),
+    degrees: inside_angle(sides[(i + sides.size - 1) % sides.size], sides[i]),
+  })
+}
+
+fn inside_angle(arriving: Segment, leaving: Segment) -> F64 {
+  bend = leaving.direction().seen_along(arriving.direction())
+  (180.0 + bend.y.atan2(bend.x).to_degrees()).round_to(1)
+}
