@@ -42,7 +42,7 @@ pub data House {
   room_x: Span = 3600,
   room_y: Span = 2900,
   opening_x: Span = 2700,
-  opening_y: Span = 1850,
+  opening_y: Span = 1550,
   opening_left: Distance = 0,
   opening_top: Distance = 0,
 }

@@ -1,0 +1,58 @@
+/* The inks that all the drawings share. */
+:root {
+  --ink: light-dark(#3d2f21, #e8dfd2);
+  --faint: light-dark(#a89c8b, #776d60);
+  --oak: light-dark(#f1dcb4, #6b5533);
+  --oak-tapered: light-dark(#e7c48b, #86693a);
+  --oak-shade: light-dark(#c79c5e, #514026);
+  --oak-line: light-dark(#6b4a25, #e0c08c);
+  --offcut: light-dark(#f6efe1, #312b24);
+  --masonry: light-dark(#d8d0c3, #4a443d);
+  --chalk: light-dark(#1f5f8b, #86c1ea);
+  --chalk-fill: light-dark(#bfdcf0, #35586f);
+  --fault: light-dark(#b3261e, #ff9d94);
+  --fault-fill: light-dark(#f3ab9d, #8a3a30);
+}
+
+.drawing {
+  display: block;
+  width: 100%;
+  fill: none;
+  font-size: 13px;
+  font-variant-numeric: tabular-nums;
+  stroke-linejoin: round;
+  user-select: none;
+}
+
+.drawing text {
+  fill: var(--ink);
+  stroke: var(--paper);
+  stroke-width: 3px;
+  paint-order: stroke;
+  text-anchor: middle;
+  dominant-baseline: central;
+  pointer-events: none;
+}
+
+.dimension { pointer-events: none }
+.dimension path { stroke: var(--ink); stroke-width: 0.7 }
+.masonry { fill: var(--masonry); fill-rule: evenodd; stroke: var(--faint) }
+.tread { fill: var(--oak); stroke: var(--oak-line) }
+.tread.tapered { fill: var(--oak-tapered) }
+.ceiling { fill: var(--ink); fill-opacity: 0.09; fill-rule: evenodd }
+.opening { stroke: var(--chalk); stroke-width: 2; stroke-dasharray: 9 5 }
+.walking-line { stroke: var(--oak-line); stroke-width: 1.2 }
+.overlay { pointer-events: none }
+.bead circle { fill: var(--paper); stroke: var(--oak-line) }
+.bead text { font-size: 11px; stroke: none }
+
+.legend { display: flex; flex-wrap: wrap; gap: 0.1rem 1rem; margin: auto 0 0; padding: 0; list-style: none }
+.legend li::before { content: ""; display: inline-block; width: 1rem; margin-right: 0.35rem; vertical-align: middle }
+.legend .for-opening::before { border-top: 2px dashed var(--chalk) }
+.legend .for-line::before { border-top: 1px solid var(--oak-line) }
+.legend .for-room::before { border-top: 6px solid var(--masonry) }
+
+@media screen and (max-width: 480px) {
+  .drawing { font-size: 17px }
+  .bead text { font-size: 14px }
+}

@@ -1,0 +1,101 @@
+// The stair from above, in its room.
+import ../geometry/polygon { Bounds }
+import ../geometry/vector { Vector }
+import ../rules/course { Course }
+import ../rules/design { House }
+import ../rules/stair { Stair }
+import ./drafting { Dimension, Frame }
+
+const sheet = Vector(560.0, 470.0)
+
+// The room, and any of the stair or the opening that sticks out of it.
+fn frame_for(stair: Stair) -> Frame {
+  house = stair.design.house
+  corners = house.room().corners() + house.opening().corners()
+  Frame(polygon.bounds(corners + stair.steps.flat_map(step => step.outline)), sheet, 42.0)
+}
+
+pub view Plan(stair: Stair) {
+  live frame = frame_for(stair)
+  live house = stair.design.house
+
+  <section class="panel" id="plan">
+    <header><h2>"Plan"</h2></header>
+    <svg
+      class="drawing"
+      viewBox="0 0 {sheet.x} {sheet.y}"
+      role="group"
+      aria-label="The stair from above"
+    >
+      <Walls room={@house.room()} frame={@frame}/>
+      for step in stair.steps {
+        <path class="tread" class.tapered={step.is_tapered()} d={@frame.shape(step.outline)}/>
+      }
+      <g class="overlay">
+        <Ceiling house={@house} frame={@frame}/>
+        <WalkingLine stair={stair} frame={@frame}/>
+        <FlightLengths course={stair.course} frame={@frame}/>
+      </g>
+    </svg>
+    <ul class="legend note">
+      <li class="for-room">"Room {@house.room_x} × {@house.room_y}"</li>
+      <li class="for-opening">"Opening {@house.opening_x} × {@house.opening_y}"</li>
+      <li class="for-line">"Walking line {polygon.round(stair.course.length)}"</li>
+    </ul>
+  </section>
+}
+
+view Walls(room: Bounds, frame: Frame) {
+  live thickness = 10.0 / frame.scale
+  live outside = Bounds { low: room.low - @thickness, high: room.high + @thickness }
+
+  <path class="masonry" d="{frame.shape(@outside.corners())} {frame.shape(room.corners())}"/>
+}
+
+view Ceiling(house: House, frame: Frame) {
+  live opening = frame.shape(house.opening().corners())
+
+  <path class="ceiling" d="{frame.shape(house.room().corners())} {@opening}"/>
+  <path class="opening" d={@opening}/>
+}
+
+// The steps' numbers are strung along the line, where their even spacing can be seen.
+view WalkingLine(stair: Stair, frame: Frame) {
+  live course = stair.course
+  live points = List.filled_by(121, i => @course.walking_point(@course.length * F64(i) / 120.0))
+  live ahead = stair.design.route.arrival.outward()
+  live top = frame.place(@course.walking_point(@course.length))
+  live tip = @top + @ahead * 22.0
+  live barb = @ahead.to_right() * 5.0
+  live bead_size = min(1.0, stair.going() * frame.scale / 22.0)
+
+  <path class="walking-line" d="{frame.line(@points)} {drafting.path([@top, @tip])}"/>
+  <path
+    class="walking-line"
+    d={drafting.path([@tip - @ahead * 9.0 + @barb, @tip, @tip - @ahead * 9.0 - @barb])}
+  />
+  for step in stair.steps {
+    at = frame.place(@course.walking_point(step.station_at(0.5)))
+    <g class="bead" transform="translate({at.x} {at.y}) scale({@bead_size})">
+      <circle r="9.5"/>
+      <text>"{step.number}"</text>
+    </g>
+  }
+}
+
+// Each flight is dimensioned on its outer side.
+view FlightLengths(course: Course, frame: Frame) {
+  for index, flight in course.flights key index {
+    if flight.length == 0.0 { continue }
+    lower = course.across(flight, flight.station)
+    upper = course.across(flight, flight.station + flight.length)
+    turns_left = course.turns.get(max(index - 1, 0))?.hand == :left
+    (from, to) = if turns_left { (upper.to, lower.to) } else { (lower.from, upper.from) }
+    <Dimension
+      from={frame.place(from)}
+      to={frame.place(to)}
+      words="{polygon.round(flight.length)}"
+      stand_off={21.0}
+    />
+  }
+}
