@@ -11,7 +11,8 @@
   --paper: light-dark(#fffdf8, #221f1c);
 }
 
-body { background: var(--desk) }
+html, body { background: var(--desk) }
+h1, h2, h3 { font-family: var(--font-heading); letter-spacing: 0 }
 h1 { font-size: 1.45rem; margin: 0 }
 h2 { font-size: 1.2rem; margin: 0 }
 h3 { font-size: 1.1rem; margin: 0 }
@@ -25,6 +26,8 @@ h3 { font-size: 1.1rem; margin: 0 }
   border-bottom: 1px solid var(--border);
   background: var(--paper);
 }
+
+.workshop { display: grid; grid-template-columns: 264px minmax(0, 1fr); align-items: start; max-width: 1900px; margin: auto }
 
 .bench {
   display: grid;
@@ -55,6 +58,10 @@ h3 { font-size: 1.1rem; margin: 0 }
 .panel p { margin: 0 }
 .panel > header p, .note { color: var(--muted-foreground); font-size: 0.8rem }
 .whole-row { grid-column: 1 / -1 }
+
+@media screen and (max-width: 1000px) {
+  .workshop { grid-template-columns: minmax(0, 1fr) }
+}
 
 @media screen and (max-width: 700px) {
   h1 { font-size: 1.2rem }

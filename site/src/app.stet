@@ -1,4 +1,5 @@
 // A planner that fits a winding stair into a measured opening.
+import ./views/measurements { Measurements }
 import ./views/plan { Plan }
 import ./workshop
 
@@ -8,8 +9,11 @@ view Page() {
       <img src="/icon.svg" alt="" width="28" height="28"/>
       <h1>"Winding Stair Setting Out"</h1>
     </header>
-    <main class="bench">
-      <Plan stair={workshop.layout}/>
-    </main>
+    <div class="workshop">
+      <Measurements design={workshop.current}/>
+      <main class="bench">
+        <Plan stair={workshop.layout}/>
+      </main>
+    </div>
   </div>
 }

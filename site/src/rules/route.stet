@@ -84,3 +84,28 @@ pub table Edge.along(self) -> Vector {
 pub fn Hand.of(self, ahead: Vector) -> Vector {
   if self == :right { ahead.to_right() } else { -ahead.to_right() }
 }
+
+pub fn Route.with_flight(self, index: Int, length: Int) -> Route {
+  var lengths = @lengths()
+  lengths[index] = length
+  Route(@arrival, @offset, lengths, @turns)
+}
+
+// Puts a turn in the middle of the lowest flight, in place of an `arc` of its length, so that the
+// going stays about as it was.
+pub fn Route.with_another_turn(self, arc: Int) -> Route {
+  if @turns.size == most_turns { return self }
+  rest = @flights[0] - arc
+  hand = @turns.first() else Hand.right
+  Route(@arrival, @offset, [rest - rest / 2, rest / 2] + @lengths()[1..], [hand] + @turns)
+}
+
+// Straightens a turn out, which joins the flights on each side of it.
+pub fn Route.without_turn(self, index: Int, arc: Int) -> Route {
+  var lengths = @lengths()
+  upper = lengths.remove(index + 1)
+  lengths[index] += arc + upper
+  Route(@arrival, @offset, lengths, @turns[..index] + @turns[index + 1..])
+}
+
+pub fn Route.lengths(self) -> List<Int> { @flights.map(length => Int(length)) }

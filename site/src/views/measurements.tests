@@ -1,0 +1,65 @@
+import test_tabs { BrowserTab, css, open_tab }
+import ./helpers { enter }
+
+with test_tabs
+
+fn flights(tab: BrowserTab) -> List<Text> { tab.texts(css("#plan .dimension")) }
+
+test "the plan follows the measurements" {
+  tab = open_tab("/")
+  enter(tab, "Left wall to right", 4001)
+  enter(tab, "Top wall to bottom", 3002)
+  enter(tab, "Left to right", 2803)
+  enter(tab, "Top to bottom", 1604)
+  enter(tab, "Floor to floor", 2905)
+  enter(tab, "Upper floor's thickness", 300)
+  expect tab.is_visible("That puts the ceiling at 2605.")
+
+  tab.click("Stair")
+  enter(tab, "Number of rises", 17)
+  enter(tab, "Walking line, from the inner edge", 300)
+  expect tab.count(css("#plan .tread")) == 16
+  expect tab.texts(css("#plan .legend li"))
+    == ["Room 4001 × 3002", "Opening 2803 × 1604", "Walking line 3471"]
+}
+
+test "a measurement that's out of range, or blank, changes nothing" {
+  tab = open_tab("/")
+  tab.type("Floor to floor", each("278", "", "2783.5", "-2783"))
+  tab.focus("Left to right")
+  expect tab.is_visible("That puts the ceiling at 2543.")
+  expect tab.value("Floor to floor") == "2783"
+}
+
+test "adding and removing turns keeps the length of the walking line" {
+  tab = open_tab("/")
+  tab.click("Stair")
+  tab.click("Add a turn")
+  expect flights(tab) == ["241", "241", "1850"] and tab.is_disabled("Add a turn")
+
+  expect tab.is_visible("Walking line, from the inner edge")
+  tab.type("Way of turn 1", "left")
+  expect not tab.is_visible("Walking line, from the inner edge")
+
+  tab.click("Remove turn 2")
+  expect flights(tab) == ["241", "2759"]
+  tab.click("Remove turn 1")
+  expect flights(tab) == ["3668"] and tab.count(css("#plan .tapered")) == 0
+}
+
+test "a flight between two turns keeps room for the strings" {
+  tab = open_tab("/")
+  tab.click("Stair")
+  tab.click("Add a turn")
+  enter(tab, "Flight 2", 0)
+  expect tab.value("Flight 2") == "100"
+}
+
+test "the builder can say how far the fan spreads" {
+  tab = open_tab("/")
+  tab.click("Stair")
+  tab.type("Extra steps fanned on each side of a turn", "1")
+  expect tab.count(css("#plan .tapered")) == 5
+  tab.type("Extra steps fanned on each side of a turn", "Auto")
+  expect tab.count(css("#plan .tapered")) == 9
+}
