@@ -39,6 +39,7 @@
 .masonry { fill: var(--masonry); fill-rule: evenodd; stroke: var(--faint) }
 .tread { fill: var(--oak); stroke: var(--oak-line) }
 .tread.tapered { fill: var(--oak-tapered) }
+.tread.faulty { fill: var(--fault-fill); stroke: var(--fault) }
 .ceiling { fill: var(--ink); fill-opacity: 0.09; fill-rule: evenodd }
 .opening { stroke: var(--chalk); stroke-width: 2; stroke-dasharray: 9 5 }
 .walking-line { stroke: var(--oak-line); stroke-width: 1.2 }

@@ -1,6 +1,7 @@
 // A planner that fits a winding stair into a measured opening.
 import ./views/measurements { Measurements }
 import ./views/plan { Plan }
+import ./views/summary { Figures, Verdict }
 import ./workshop
 
 view Page() {
@@ -12,7 +13,9 @@ view Page() {
     <div class="workshop">
       <Measurements design={workshop.current}/>
       <main class="bench">
-        <Plan stair={workshop.layout}/>
+        <Figures stair={workshop.layout} report={workshop.report}/>
+        <Plan stair={workshop.layout} report={workshop.report}/>
+        <Verdict stair={workshop.layout} report={workshop.report}/>
       </main>
     </div>
   </div>

@@ -1,6 +1,7 @@
 // The stair from above, in its room.
 import ../geometry/polygon { Bounds }
 import ../geometry/vector { Vector }
+import ../rules/checks { Report }
 import ../rules/course { Course }
 import ../rules/design { House }
 import ../rules/stair { Stair }
@@ -15,7 +16,7 @@ fn frame_for(stair: Stair) -> Frame {
   Frame(polygon.bounds(corners + stair.steps.flat_map(step => step.outline)), sheet, 42.0)
 }
 
-pub view Plan(stair: Stair) {
+pub view Plan(stair: Stair, report: Report) {
   live frame = frame_for(stair)
   live house = stair.design.house
 
@@ -29,7 +30,12 @@ pub view Plan(stair: Stair) {
     >
       <Walls room={@house.room()} frame={@frame}/>
       for step in stair.steps {
-        <path class="tread" class.tapered={step.is_tapered()} d={@frame.shape(step.outline)}/>
+        <path
+          class="tread"
+          class.tapered={step.is_tapered()}
+          class.faulty={report.names_step(step.number)}
+          d={@frame.shape(step.outline)}
+        />
       }
       <g class="overlay">
         <Ceiling house={@house} frame={@frame}/>

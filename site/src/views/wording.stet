@@ -1,0 +1,68 @@
+// Puts a stair's figures and faults into words.
+import ../rules/checks { Fault, Flaw, Report }
+import ../rules/design { Limits }
+import ../rules/stair { Stair }
+
+// Such as "7 × 185 + 8 × 186 = 2783".
+pub fn sum_of_rises(stair: Stair) -> Text {
+  var terms = List<Text>()
+  for height in stair.lowest_rise()..=stair.highest_rise() {
+    terms.push("{stair.rises.count(rise => rise == height)} × {height}")
+  }
+
+  terms.join(" + ") + " = {stair.rises.sum()}"
+}
+
+pub fn rise(stair: Stair) -> Text {
+  (low, high) = (stair.lowest_rise(), stair.highest_rise())
+  if low == high { "{low}" } else { "{low}–{high}" }
+}
+
+// It's rounded down, so that a going that's just short of its limit doesn't seem to meet it.
+pub fn going(stair: Stair) -> Text {
+  tenths = stair.steps[0].going / 100
+  "{tenths / 10}.{tenths % 10}"
+}
+
+// What's wrong, and what to try.
+pub fn describe(fault: Fault, stair: Stair, report: Report) -> (Text, Text) {
+  limits = stair.design.limits
+  match fault {
+    :steps(flaw, numbers) => ("{steps_are(numbers)} {complaint(flaw, limits)}.", remedy(flaw))
+    :rise_too_high =>
+      ("A rise of {stair.highest_rise()} is over your limit of {limits.rise}.", "Use more rises.")
+    :going_too_short => (
+      "The going of {going(stair)} is under your limit of {limits.going}.",
+      "Lengthen a flight, or use fewer rises.",
+    )
+    :foot_too_near_wall => (
+      "The floor in front of step 1 is {report.floor_at_foot} deep, and you want {limits.floor_at_foot}.",
+      "Shorten the lowest flight, or turn it away from the wall.",
+    )
+    :opening_outside_room =>
+      ("The opening reaches past the room's walls.", "Check their measurements.")
+  }
+}
+
+fn steps_are(numbers: [Int]) -> Text {
+  last = numbers[numbers.size - 1]
+  others = numbers[..numbers.size - 1].map(number => "{number}").join(", ")
+  if others.is_empty() { "Step {last} is" } else { "Steps {others} and {last} are" }
+}
+
+fn complaint(flaw: Flaw, limits: Limits) -> Text {
+  match flaw {
+    :low => "short of {limits.headroom} headroom"
+    :narrow => "narrower than {limits.inner_end} at the inner end"
+    :in_wall => "in the wall"
+  }
+}
+
+table remedy(flaw: Flaw) -> Str {
+  :low     => "Bring more of the stair under the opening."
+  :narrow  => "Give the turn longer flights to fan into, or move the walking line inward."
+  :in_wall => "Move the stair back into the room."
+}
+
+expect steps_are([4]) == "Step 4 is"
+expect steps_are([4, 5, 9]) == "Steps 4, 5 and 9 are"
