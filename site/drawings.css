@@ -39,6 +39,8 @@
 .masonry { fill: var(--masonry); fill-rule: evenodd; stroke: var(--faint) }
 .tread { fill: var(--oak); stroke: var(--oak-line) }
 .tread.tapered { fill: var(--oak-tapered) }
+.tread.selected { fill: var(--chalk-fill) }
+.tread.faulty.selected { fill: color-mix(in srgb, var(--fault-fill) 70%, var(--fault)) }
 .tread.faulty { fill: var(--fault-fill); stroke: var(--fault) }
 .ceiling { fill: var(--ink); fill-opacity: 0.09; fill-rule: evenodd }
 .opening { stroke: var(--chalk); stroke-width: 2; stroke-dasharray: 9 5 }
@@ -46,6 +48,16 @@
 .overlay { pointer-events: none }
 .bead circle { fill: var(--paper); stroke: var(--oak-line) }
 .bead text { font-size: 11px; stroke: none }
+
+#side .tread { stroke-width: 0.6; cursor: pointer }
+.slab { fill-opacity: 0.85 }
+.clearance { fill: var(--chalk); fill-opacity: 0.07 }
+.guide { stroke: var(--chalk); stroke-dasharray: 5 4; pointer-events: none }
+.climber { fill: var(--ink); opacity: 0.4 }
+.headroom { --ink: var(--chalk) }
+.headroom.faulty { --ink: var(--fault) }
+.headroom .dimension { font-size: 1.15em; font-weight: 600 }
+.headroom .dimension path { stroke-width: 1.3 }
 
 .legend { display: flex; flex-wrap: wrap; gap: 0.1rem 1rem; margin: auto 0 0; padding: 0; list-style: none }
 .legend li::before { content: ""; display: inline-block; width: 1rem; margin-right: 0.35rem; vertical-align: middle }

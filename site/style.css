@@ -27,7 +27,7 @@ h3 { font-size: 1.1rem; margin: 0 }
   background: var(--paper);
 }
 
-.workshop { display: grid; grid-template-columns: 264px minmax(0, 1fr); align-items: start; max-width: 1900px; margin: auto }
+.workshop { display: grid; grid-template-columns: 284px minmax(0, 1fr); align-items: start; max-width: 1900px; margin: auto }
 
 .bench {
   display: grid;

@@ -1,6 +1,7 @@
 // A planner that fits a winding stair into a measured opening.
 import ./views/measurements { Measurements }
 import ./views/plan { Plan }
+import ./views/side_view { SideView }
 import ./views/summary { Figures, Verdict }
 import ./workshop
 
@@ -14,7 +15,8 @@ view Page() {
       <Measurements design={workshop.current}/>
       <main class="bench">
         <Figures stair={workshop.layout} report={workshop.report}/>
-        <Plan stair={workshop.layout} report={workshop.report}/>
+        <Plan stair={workshop.layout}/>
+        <SideView stair={workshop.layout} report={workshop.report} step={workshop.selected}/>
         <Verdict stair={workshop.layout} report={workshop.report}/>
       </main>
     </div>

@@ -1,11 +1,12 @@
 // The stair from above, in its room.
 import ../geometry/polygon { Bounds }
 import ../geometry/vector { Vector }
-import ../rules/checks { Report }
 import ../rules/course { Course }
 import ../rules/design { House }
 import ../rules/stair { Stair }
+import ../workshop
 import ./drafting { Dimension, Frame }
+import ./step_shape { StepShape }
 
 const sheet = Vector(560.0, 470.0)
 
@@ -16,7 +17,7 @@ fn frame_for(stair: Stair) -> Frame {
   Frame(polygon.bounds(corners + stair.steps.flat_map(step => step.outline)), sheet, 42.0)
 }
 
-pub view Plan(stair: Stair, report: Report) {
+pub view Plan(stair: Stair) {
   live frame = frame_for(stair)
   live house = stair.design.house
 
@@ -30,11 +31,10 @@ pub view Plan(stair: Stair, report: Report) {
     >
       <Walls room={@house.room()} frame={@frame}/>
       for step in stair.steps {
-        <path
-          class="tread"
-          class.tapered={step.is_tapered()}
-          class.faulty={report.names_step(step.number)}
-          d={@frame.shape(step.outline)}
+        <StepShape
+          step={step}
+          path={@frame.shape(step.outline)}
+          on.click={workshop.select(step.number)}
         />
       }
       <g class="overlay">
