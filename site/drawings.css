@@ -49,6 +49,14 @@
 .bead circle { fill: var(--paper); stroke: var(--oak-line) }
 .bead text { font-size: 11px; stroke: none }
 
+#plan .drawing { touch-action: none }
+#plan .tread, .handle { cursor: grab; outline: 0 }
+#plan .drawing:active { cursor: grabbing }
+.handle .reach { fill: transparent }
+.handle .knob { fill: var(--chalk); stroke: var(--paper); stroke-width: 1.5 }
+.handle path { stroke: var(--paper); stroke-width: 1.3; stroke-linecap: round }
+.handle:is(:hover, :focus) .reach { fill: var(--chalk); fill-opacity: 0.25 }
+
 #side .tread { stroke-width: 0.6; cursor: pointer }
 .slab { fill-opacity: 0.85 }
 .clearance { fill: var(--chalk); fill-opacity: 0.07 }

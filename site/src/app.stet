@@ -1,4 +1,5 @@
 // A planner that fits a winding stair into a measured opening.
+import ./gesture
 import ./views/measurements { Measurements }
 import ./views/plan { Plan }
 import ./views/side_view { SideView }
@@ -6,7 +7,7 @@ import ./views/summary { Figures, Verdict }
 import ./workshop
 
 view Page() {
-  <div>
+  <div on.keydown.escape={gesture.cancel()}>
     <header class="masthead">
       <img src="/icon.svg" alt="" width="28" height="28"/>
       <h1>"Winding Stair Setting Out"</h1>

@@ -1,14 +1,25 @@
 // The design that's on the bench, and all that follows from it.
+import ./geometry/vector { Vector }
 import ./rules/checks
 import ./rules/design { Design }
+import ./rules/moves { Grip }
 import ./rules/route { Route }
 import ./rules/stair { set_out }
 
-pub var current = Design {}
+data Drag { grip: Grip, shift: Vector }
+
+// A drag only changes what's shown until it's dropped, so canceling one has nothing to put back.
+pub var kept = Design {}
+var drag: Drag? = none
+var picked_number: Int? = none
+
+pub live current = match @drag {
+  some(held) => Design { ..@kept, route: moves.moved(@kept, held.grip, held.shift) }
+  none => @kept
+}
+
 pub live layout = set_out(@current)
 pub live report = checks.inspect(@layout)
-
-var picked_number: Int? = none
 
 // Until a step is picked, the one with the least headroom is shown.
 pub live selected = @layout.steps.first_where(step => step.number == @picked_number)
@@ -16,6 +27,25 @@ pub live selected = @layout.steps.first_where(step => step.number == @picked_num
 
 pub fn select(number: Int) { @picked_number = number }
 
-pub fn change(make_change: fn(edit Design)) { make_change(edit @current) }
+pub fn change(make_change: fn(edit Design)) { make_change(edit @kept) }
 
-pub fn set_route(route: Route) { change(it => it.route = route) }
+// A new route has its own tightest step, which is the one to look at.
+pub fn set_route(route: Route) {
+  change(it => it.route = route)
+  @picked_number = none
+}
+
+pub fn nudge(grip: Grip, shift: Vector) { set_route(moves.moved(@kept, grip, shift, snaps: false)) }
+
+pub fn pull(grip: Grip, shift: Vector) {
+  @drag = Drag { grip, shift }
+  @picked_number = none
+}
+
+pub fn drop() {
+  route = copy @current.route
+  cancel_drag()
+  set_route(route)
+}
+
+pub fn cancel_drag() { @drag = none }

@@ -75,6 +75,11 @@ pub fn Course.outer_corner(self, turn: Turn) -> Vector {
   turn.inner_corner + (turn.ahead + turn.outward) * @width
 }
 
+// The side of a flight that's on the inside of the turn below it, or for the lowest, above it.
+pub fn Course.inner_side(self, index: Int) -> Hand {
+  @turns.get(max(index - 1, 0))?.hand else :right
+}
+
 pub fn Course.piece_at(self, station: F64) -> Piece {
   for index, turn in @turns {
     if station <= turn.station { return :flight(index) }
@@ -94,7 +99,7 @@ pub fn Course.across(self, flight: Flight, station: F64) -> Segment {
 pub fn Course.walking_point(self, station: F64) -> Vector {
   match @piece_at(station) {
     :flight(index) => {
-      from_left = if @turns.first()?.hand == :left { @inset } else { @width - @inset }
+      from_left = if @inner_side(index) == :left { @inset } else { @width - @inset }
       @across(@flights[index], station).at(from_left / @width)
     }
     :turn(index) => {

@@ -11,6 +11,13 @@ pub type Grip = foot | flight(Int) | turn(Int)
 const grid = 10
 const magnet_reach = 30.0
 
+pub fn grip_at(course: Course, station: F64) -> Grip {
+  match course.piece_at(station) {
+    :flight(index) => :flight(index)
+    :turn(index) => :turn(index)
+  }
+}
+
 // The route once a grip has been moved by `shift` millimeters. A move that `snaps` goes by whole
 // centimeters, unless it comes near a wall or an edge of the opening, which it then lands on.
 pub fn moved(design: Design, grip: Grip, shift: Vector, snaps: Bool = true) -> Route {

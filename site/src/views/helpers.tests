@@ -7,3 +7,4 @@ pub fn enter(tab: BrowserTab, field: Str, number: Int) {
 }
 
 pub fn verdict(tab: BrowserTab) -> List<Text> { tab.texts(css(".verdict strong")) }
+pub fn flights(tab: BrowserTab) -> List<Text> { tab.texts(css("#plan .dimension")) }

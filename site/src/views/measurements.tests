@@ -1,9 +1,7 @@
-import test_tabs { BrowserTab, css, open_tab }
-import ./helpers { enter }
+import test_tabs { css, open_tab }
+import ./helpers { enter, flights }
 
 with test_tabs
-
-fn flights(tab: BrowserTab) -> List<Text> { tab.texts(css("#plan .dimension")) }
 
 test "the plan follows the measurements" {
   tab = open_tab("/")

@@ -1,11 +1,14 @@
 // The stair from above, in its room.
 import ../geometry/polygon { Bounds }
 import ../geometry/vector { Vector }
+import ../gesture
 import ../rules/course { Course }
 import ../rules/design { House }
-import ../rules/stair { Stair }
+import ../rules/moves
+import ../rules/stair { Stair, set_out }
 import ../workshop
 import ./drafting { Dimension, Frame }
+import ./handles { Handles }
 import ./step_shape { StepShape }
 
 const sheet = Vector(560.0, 470.0)
@@ -18,23 +21,32 @@ fn frame_for(stair: Stair) -> Frame {
 }
 
 pub view Plan(stair: Stair) {
-  live frame = frame_for(stair)
+  // The scale holds still during a drag, or the stair would slip from under the pointer.
+  live frame = frame_for(set_out(workshop.kept))
   live house = stair.design.house
 
   <section class="panel" id="plan">
-    <header><h2>"Plan"</h2></header>
+    <header><h2>"Plan"</h2><p>"Drag a flight, a turn or the foot."</p></header>
     <svg
       class="drawing"
       viewBox="0 0 {sheet.x} {sheet.y}"
       role="group"
       aria-label="The stair from above"
+      on.pointerdown={gesture.mark_start(event)}
+      on.pointermove={gesture.follow(event, sheet.x / event.width / @frame.scale)}
+      on.pointerup={gesture.finish(event)}
+      on.pointercancel={gesture.cancel()}
     >
       <Walls room={@house.room()} frame={@frame}/>
       for step in stair.steps {
         <StepShape
           step={step}
           path={@frame.shape(step.outline)}
-          on.click={workshop.select(step.number)}
+          on.pointerdown={gesture.begin(
+            event,
+            moves.grip_at(stair.course, step.station_at(0.5)),
+            step: step.number,
+          )}
         />
       }
       <g class="overlay">
@@ -42,6 +54,7 @@ pub view Plan(stair: Stair) {
         <WalkingLine stair={stair} frame={@frame}/>
         <FlightLengths course={stair.course} frame={@frame}/>
       </g>
+      <Handles course={stair.course} frame={@frame}/>
     </svg>
     <ul class="legend note">
       <li class="for-room">"Room {@house.room_x} × {@house.room_y}"</li>
@@ -95,7 +108,7 @@ view FlightLengths(course: Course, frame: Frame) {
     if flight.length == 0.0 { continue }
     lower = course.across(flight, flight.station)
     upper = course.across(flight, flight.station + flight.length)
-    turns_left = course.turns.get(max(index - 1, 0))?.hand == :left
+    turns_left = course.inner_side(index) == :left
     (from, to) = if turns_left { (upper.to, lower.to) } else { (lower.from, upper.from) }
     <Dimension
       from={frame.place(from)}
