@@ -27,6 +27,8 @@ h3 { font-size: 1.1rem; margin: 0 }
   background: var(--paper);
 }
 
+.masthead .row { --gap: 0.25rem; margin-left: auto }
+
 .workshop { display: grid; grid-template-columns: 284px minmax(0, 1fr); align-items: start; max-width: 1900px; margin: auto }
 
 .bench {

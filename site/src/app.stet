@@ -1,17 +1,37 @@
 // A planner that fits a winding stair into a measured opening.
+import widgets/shortcuts
+import widgets/toasts
+import widgets/tooltips
 import ./gesture
+import ./views/masthead { Masthead }
 import ./views/measurements { Measurements }
 import ./views/plan { Plan }
 import ./views/side_view { SideView }
 import ./views/summary { Figures, Verdict }
 import ./workshop
 
+type Shortcut = undo | redo | cancel_drag
+
+const commands = [
+  shortcuts.Command { id: Shortcut.undo, label: "Undo", keys: "mod+z" },
+  shortcuts.Command { id: Shortcut.redo, label: "Redo", keys: "mod+shift+z" },
+  shortcuts.Command { id: Shortcut.cancel_drag, label: "Cancel the drag", keys: "escape" },
+]
+
+fn run(shortcut: Shortcut) {
+  gesture.cancel()
+  match shortcut {
+    :undo => workshop.step_back()
+    :redo => workshop.step_forward()
+    :cancel_drag => {}
+  }
+}
+
 view Page() {
-  <div on.keydown.escape={gesture.cancel()}>
-    <header class="masthead">
-      <img src="/icon.svg" alt="" width="28" height="28"/>
-      <h1>"Winding Stair Setting Out"</h1>
-    </header>
+  var listener = shortcuts.Listener()
+
+  <div on.keydown={if @listener.press(event, commands) is some(shortcut) { run(shortcut) }}>
+    <Masthead/>
     <div class="workshop">
       <Measurements design={workshop.current}/>
       <main class="bench">
@@ -21,5 +41,7 @@ view Page() {
         <Verdict stair={workshop.layout} report={workshop.report}/>
       </main>
     </div>
+    <toasts.ToastList/>
+    <tooltips.Tooltips/>
   </div>
 }

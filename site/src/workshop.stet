@@ -1,4 +1,6 @@
 // The design that's on the bench, and all that follows from it.
+import storage
+import extra/undo
 import ./geometry/vector { Vector }
 import ./rules/checks
 import ./rules/design { Design }
@@ -8,8 +10,16 @@ import ./rules/stair { set_out }
 
 data Drag { grip: Grip, shift: Vector }
 
+var history = undo.History<Design>.new()
+
+// Undo mustn't erase what another tab has done.
+live saved = storage.slot("design", Design {}, on.outside_change: @history.clear())
+
+pub live kept = @saved.value
+pub live can_undo = @history.can_undo()
+pub live can_redo = @history.can_redo()
+
 // A drag only changes what's shown until it's dropped, so canceling one has nothing to put back.
-pub var kept = Design {}
 var drag: Drag? = none
 var picked_number: Int? = none
 
@@ -27,7 +37,23 @@ pub live selected = @layout.steps.first_where(step => step.number == @picked_num
 
 pub fn select(number: Int) { @picked_number = number }
 
-pub fn change(make_change: fn(edit Design)) { make_change(edit @kept) }
+pub fn change(make_change: fn(edit Design)) {
+  var changed = copy @kept
+  make_change(edit changed)
+  if changed == @kept { return }
+  @history.record(@kept)
+  @saved.set(changed)
+}
+
+pub fn step_back() {
+  var restored = copy @kept
+  if @history.undo(edit restored) { @saved.set(restored) }
+}
+
+pub fn step_forward() {
+  var restored = copy @kept
+  if @history.redo(edit restored) { @saved.set(restored) }
+}
 
 // A new route has its own tightest step, which is the one to look at.
 pub fn set_route(route: Route) {

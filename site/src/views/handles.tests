@@ -73,3 +73,13 @@ test "the arrow keys move a handle by a centimeter, or with Shift a millimeter" 
   tab.press_in("Move flight 2", "down")
   expect flights(tab) == ["1150", "1849"]
 }
+
+test "a whole drag is one step to undo" {
+  tab = open_tab("/")
+  pull_top_flight(tab)
+  point_at(tab, 2300.0, 500.0)
+  tab.pointer_up()
+  expect flights(tab) == ["850", "1850"]
+  tab.click("Undo")
+  expect flights(tab) == ["1150", "1850"] and tab.is_disabled("Undo")
+}

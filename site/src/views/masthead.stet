@@ -1,0 +1,65 @@
+// The page's title, and the commands that concern the whole design.
+import browser
+import icons { Icon }
+import json
+import uploads
+import widgets/toasts
+import ../rules/design { Design }
+import ../workshop
+
+fn save_file() {
+  Files.download(File([json.encode(workshop.kept)], "stair.json"))
+}
+
+// Every field of a design has a default, so any JSON object would read as one. Strict reading
+// refuses the fields of some other program's file.
+fn read_design(text: Str) -> Design? {
+  json.decode_strict<Design>(text) catch _ { none }
+}
+
+action open_file(file: File) {
+  queue if running
+
+  if await Files.read_text(file) is some(text) and read_design(text) is some(opened) {
+    workshop.change(it => it = opened)
+    toasts.show("The stair is open. Undo brings back the one before.")
+  } else {
+    toasts.show("That file isn't a stair that this page saved.", kind: :error)
+  }
+}
+
+pub view Masthead() {
+  <header class="masthead">
+    <img src="/icon.svg" alt="" width="28" height="28"/>
+    <h1>"Winding Stair Setting Out"</h1>
+    <div class="row">
+      <button
+        class="ghost icon"
+        aria-label="Undo"
+        data-tip="Undo"
+        disabled={not workshop.can_undo}
+        on.click={workshop.step_back()}
+      >
+        <Icon name={icons.undo_2}/>
+      </button>
+      <button
+        class="ghost icon"
+        aria-label="Redo"
+        data-tip="Redo"
+        disabled={not workshop.can_redo}
+        on.click={workshop.step_forward()}
+      >
+        <Icon name={icons.redo_2}/>
+      </button>
+      <uploads.FileButton
+        class="ghost"
+        accept=".json"
+        multiple={false}
+        on.files={for file in value { open_file(file) }}
+      >
+        <Icon name={icons.folder_open}/>"Open"
+      </uploads.FileButton>
+      <button class="ghost" on.click={save_file()}><Icon name={icons.download}/>"Save"</button>
+    </div>
+  </header>
+}
