@@ -60,6 +60,15 @@ h3 { font-size: 1.1rem; margin: 0 }
 .panel p { margin: 0 }
 .panel > header p, .note { color: var(--muted-foreground); font-size: 0.8rem }
 .whole-row { grid-column: 1 / -1 }
+.fault { color: var(--fault); font-weight: 600 }
+
+.compact { border: 0; border-radius: 0; background: none; font-variant-numeric: tabular-nums }
+.compact table { width: 100%; min-width: 0 !important; table-layout: auto }
+.compact :is(td, th) { height: auto; padding: 0.15rem 0.4rem; background: none; white-space: nowrap }
+
+.timber { display: flex; flex-wrap: wrap; gap: 0.4rem 1rem }
+.timber label { display: flex; align-items: center; gap: 0.4rem; font-weight: 400 }
+.timber [type="number"] { width: 4rem }
 
 @media screen and (max-width: 1000px) {
   .workshop { grid-template-columns: minmax(0, 1fr) }

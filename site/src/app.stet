@@ -3,6 +3,7 @@ import widgets/shortcuts
 import widgets/toasts
 import widgets/tooltips
 import ./gesture
+import ./views/cutting_list { CuttingList }
 import ./views/masthead { Masthead }
 import ./views/measurements { Measurements }
 import ./views/plan { Plan }
@@ -39,6 +40,7 @@ view Page() {
         <Plan stair={workshop.layout}/>
         <SideView stair={workshop.layout} report={workshop.report} step={workshop.selected}/>
         <Verdict stair={workshop.layout} report={workshop.report}/>
+        <CuttingList stair={workshop.layout} report={workshop.report} treads={workshop.treads}/>
       </main>
     </div>
     <toasts.ToastList/>

@@ -2,6 +2,7 @@
 import storage
 import extra/undo
 import ./geometry/vector { Vector }
+import ./rules/boards
 import ./rules/checks
 import ./rules/design { Design }
 import ./rules/moves { Grip }
@@ -30,6 +31,7 @@ pub live current = match @drag {
 
 pub live layout = set_out(@current)
 pub live report = checks.inspect(@layout)
+pub live treads = boards.treads(@layout)
 
 // Until a step is picked, the one with the least headroom is shown.
 pub live selected = @layout.steps.first_where(step => step.number == @picked_number)

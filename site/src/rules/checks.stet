@@ -111,13 +111,17 @@ fn stair_faults(stair: Stair, floor_at_foot: Int) -> List<Fault> {
 
 pub fn Report.fits(self) -> Bool { @faults.is_empty() }
 
+pub fn Report.names(self, flaw: Flaw, number: Int) -> Bool {
+  claim result == is_named(@faults, flaw, number)
+
+  @faults.any(fault => fault is :steps(named, numbers) and named == flaw and numbers.has(number))
+}
+
 pub fn Report.names_any(self, flaw: Flaw) -> Bool {
   @faults.any(fault => fault is :steps(named, _) and named == flaw)
 }
 
-pub fn Report.names_step(self, number: Int) -> Bool {
-  @faults.any(fault => fault is :steps(_, numbers) and numbers.has(number))
-}
+pub fn Report.names_step(self, number: Int) -> Bool { Flaw.all.any(flaw => @names(flaw, number)) }
 
 // The step that has the least headroom, if any of them is under the ceiling.
 pub fn Report.lowest(self) -> Reading? {

@@ -1,8 +1,16 @@
 // Things that the page's tests often do.
-import test_tabs { BrowserTab, css }
+import json
+import test_tabs { BrowserTab, css, open_tab, role }
+import ../rules/design { Design }
+
+pub fn open_with(design: Design) -> BrowserTab {
+  tab = open_tab("/")
+  tab.store(:local, "design", json.encode(design))
+  tab
+}
 
 pub fn enter(tab: BrowserTab, field: Str, number: Int) {
-  tab.type(field, "{number}")
+  tab.type(role(:field, field), "{number}")
   tab.press("enter")
 }
 

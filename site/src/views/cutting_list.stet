@@ -1,0 +1,127 @@
+// Every step's figures, and the board to order for it.
+import browser
+import csv
+import fields
+import icons { Icon }
+import extra/data_table
+import ../rules/boards { Tread }
+import ../rules/checks { Flaw, Report }
+import ../rules/design { Timber }
+import ../rules/stair { Stair }
+import ../workshop { change }
+
+data Line {
+  step: Int,
+  rise: Int,
+  height: Int,
+  inner_end: Int,
+  headroom: Int?,
+  board_length: Int,
+  board_width: Int,
+  thickness: Int,
+}
+
+pub Line is fields.Fields
+Line is csv.Csv
+
+fn lines(stair: Stair, report: Report, treads: [Tread]) -> List<Line> {
+  List.filled_by(treads.size, i => Line {
+    step: stair.steps[i].number,
+    rise: stair.steps[i].rise,
+    height: stair.steps[i].level,
+    inner_end: report.readings[i].inner_end,
+    headroom: report.readings[i].headroom,
+    board_length: treads[i].board.length,
+    board_width: treads[i].board.width,
+    thickness: stair.design.timber.thickness,
+  })
+}
+
+fn download(rows: [Line]) {
+  var writer = csv.Writer.for_people(',')
+  writer.write_header<Line>()
+  for row in rows { writer.write_record(row) }
+  Files.download(File([writer.take_text()], "cutting-list.csv"))
+}
+
+table flaw_in(field: Str) -> Flaw? {
+  "step"      => :in_wall
+  "inner_end" => :narrow
+  "headroom"  => :low
+  else        => none
+}
+
+pub view CuttingList(stair: Stair, report: Report, treads: List<Tread>) {
+  live rows = lines(stair, report, treads)
+  live columns = [
+    data_table.column("step", "Step"),
+    data_table.column("rise", "Rise", numeric: true),
+    data_table.column("height", "Height", numeric: true),
+    data_table.column("inner_end", "Inner end", numeric: true),
+    data_table.column("headroom", "Headroom", numeric: true),
+    data_table.column("board_length", "Board", numeric: true),
+  ]
+  live table = data_table.table(@rows, row => "{row.step}", @columns, is_paged: false)
+  live square_meters = F64(treads.sum(tread => tread.board.area())) / 1e6
+  live cubic_meters = @square_meters * F64(stair.design.timber.thickness) / 1e3
+
+  <section class="panel" id="list">
+    <header>
+      <h2>"Cutting list"</h2>
+      <p class="total">
+        "{treads.size} boards, {@square_meters.to_fixed(2)} m², {@cubic_meters.to_fixed(3)} m³"
+      </p>
+      <button class="ghost small end" on.click={download(@rows)}>
+        <Icon name={icons.download}/>"Download CSV"
+      </button>
+    </header>
+    <TimberFields timber={stair.design.timber}/>
+    <data_table.Table table={@table} label="Cutting list" cards={false} class="compact">
+      view cell(row, field) {
+        is_faulty = flaw_in(field) is some(flaw) and report.names(flaw, row.step)
+        <span class.fault={is_faulty}>
+          match field {
+            "step" => "{row.step}"
+            "rise" => "{row.rise}"
+            "height" => "{row.height}"
+            "inner_end" => "{row.inner_end}"
+            "headroom" => if row.headroom is some(height) { "{height}" } else { "open" }
+            else => "{row.board_length} × {row.board_width}"
+          }
+        </span>
+      }
+    </data_table.Table>
+    <p class="note">
+      "A last rise of {stair.rises[stair.steps.size]} reaches the upper floor, at {stair.design.house.floor_height}."
+    </p>
+  </section>
+}
+
+view TimberFields(timber: Timber) {
+  <div class="timber">
+    <label>
+      "Thickness"
+      <input
+        type="number"
+        value={timber.thickness}
+        on.change={change(it => it.timber.thickness = value)}
+      />
+    </label>
+    <label>
+      "Nosing"
+      <input
+        type="number"
+        value={timber.nosing}
+        on.change={change(it => it.timber.nosing = value)}
+      />
+    </label>
+    <label>
+      <input
+        type="checkbox"
+        checked={timber.is_grain_along_front}
+        on.change={change(it => it.timber.is_grain_along_front = checked)}
+      />
+      "Grain along the front edge"
+    </label>
+  </div>
+}

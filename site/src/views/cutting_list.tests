@@ -1,0 +1,45 @@
+import test_tabs { BrowserTab, css, open_tab }
+import ../rules/samples
+import ./helpers { enter, open_with }
+
+with test_tabs
+
+fn row(tab: BrowserTab, number: Int) -> List<Text> {
+  tab.texts(css("#list td > span"))[(number - 1) * 6..number * 6]
+}
+
+test "a straight stair's list is as worked out by hand" {
+  tab = open_with(samples.straight())
+  expect row(tab, 3) == ["3", "200", "600", "250", "1720", "800 × 280"]
+  expect row(tab, 12) == ["12", "200", "2400", "250", "open", "800 × 250"]
+  expect tab.texts(css("#list .fault")) == ["1800", "1720"]
+  expect tab.is_visible("A last rise of 200 reaches the upper floor, at 2600.")
+
+  // 11 × 0.224 + 0.2 is 2.664.
+  expect tab.texts(css(".total")) == ["12 boards, 2.66 m², 0.107 m³"]
+  enter(tab, "Nosing", 0)
+  enter(tab, "Thickness", 50)
+  expect tab.texts(css(".total")) == ["12 boards, 2.40 m², 0.120 m³"]
+}
+
+test "keeping the grain along the front takes other boards" {
+  tab = open_tab("/")
+  before = tab.texts(css(".total"))
+  tab.click("Grain along the front edge")
+  expect tab.texts(css(".total")) > before
+}
+
+test "the tallest stair has all its steps listed" {
+  var design = samples.straight()
+  design.rise_count = 30
+  expect row(open_with(design), 29)[0] == "29"
+}
+
+test "the list downloads as a spreadsheet" {
+  tab = open_with(samples.straight())
+  tab.click("Download CSV")
+  text = tab.downloads()[0].text()
+  expect text.lines().size == 13
+  expect text.lines()[0] == "step,rise,height,inner_end,headroom,board_length,board_width,thickness"
+  expect text.lines()[3..5] == ["3,200,600,250,1720,800,280,40", "4,200,800,250,,800,280,40"]
+}
