@@ -67,6 +67,12 @@
 .headroom .dimension { font-size: 1.15em; font-weight: 600 }
 .headroom .dimension path { stroke-width: 1.3 }
 
+.board { fill: var(--offcut); stroke: var(--faint) }
+.front { stroke: var(--oak-line); stroke-width: 3.5; stroke-linecap: round }
+.going text { stroke: none }
+.drawing .letter { fill: var(--chalk); font-weight: 700 }
+.sheets .dimension { --ink: var(--muted-foreground) }
+
 .legend { display: flex; flex-wrap: wrap; gap: 0.1rem 1rem; margin: auto 0 0; padding: 0; list-style: none }
 .legend li::before { content: ""; display: inline-block; width: 1rem; margin-right: 0.35rem; vertical-align: middle }
 .legend .for-opening::before { border-top: 2px dashed var(--chalk) }

@@ -8,6 +8,7 @@ import ./views/masthead { Masthead }
 import ./views/measurements { Measurements }
 import ./views/plan { Plan }
 import ./views/side_view { SideView }
+import ./views/step_sheets { StepSheets }
 import ./views/summary { Figures, Verdict }
 import ./workshop
 
@@ -41,6 +42,7 @@ view Page() {
         <SideView stair={workshop.layout} report={workshop.report} step={workshop.selected}/>
         <Verdict stair={workshop.layout} report={workshop.report}/>
         <CuttingList stair={workshop.layout} report={workshop.report} treads={workshop.treads}/>
+        <StepSheets stair={workshop.layout} report={workshop.report} treads={workshop.treads}/>
       </main>
     </div>
     <toasts.ToastList/>

@@ -1,5 +1,6 @@
 // The shape that each tread is cut to, and the smallest board that it can be cut from.
-import ../geometry/polygon
+import fields
+import ../geometry/polygon { Bounds }
 import ../geometry/vector { Segment, Vector }
 import ./stair { Stair, Step }
 
@@ -70,16 +71,23 @@ fn board_along(corners: [Vector], grain: Vector) -> Board {
 
 pub fn Board.area(self) -> Int { @length * @width }
 
+pub fn Board.bounds(self) -> Bounds {
+  Bounds { low: Vector {}, high: Vector(F64(@length), F64(@width)) }
+}
+
 // Where a point of the plan falls on the board.
 pub fn Board.place(self, point: Vector) -> Vector { point.seen_along(@grain) - @origin }
 
 // How to mark one corner on the board: along from its left end, and up from its near edge.
 pub data Mark { key letter: Text, along: Int, up: Int, to_next: Int, degrees: F64 }
+pub Mark is fields.Fields
+
+pub fn letter(corner: Int) -> Text { "{Char('A' + u8(corner))}" }
 
 pub fn Tread.marks(self) -> List<Mark> {
   sides = polygon.sides(@corners)
   List.filled_by(sides.size, i => Mark {
-    letter: "{Char('A' + u8(i))}",
+    letter: letter(i),
     along: polygon.round(sides[i].from.x),
     up: polygon.round(F64(@board.width) - sides[i].from.y),
     to_next: polygon.round(sides[i].length()),

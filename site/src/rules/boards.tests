@@ -40,7 +40,7 @@ test "each tread fits its board, and no board at another angle is smaller" (choi
   for step in stair.steps {
     if not step.is_tapered() and step.number > 1 { continue }
     (board, corners) = (tread(stair, step).board, cut_outline(stair, step))
-    edges = polygon.Bounds { low: Vector {}, high: Vector(F64(board.length), F64(board.width)) }
+    edges = board.bounds()
     expect (corners + step.outline).all(corner => edges.overshoot(board.place(corner)) < 0.1)
 
     for degrees in 0..90 {

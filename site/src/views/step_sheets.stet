@@ -1,0 +1,60 @@
+// A sheet for each step, with all that's needed to mark it out.
+import extra/data_table
+import ../rules/boards { Mark, Tread }
+import ../rules/checks { Flaw, Report }
+import ../rules/stair { Stair }
+import ./tread_drawing { TreadDrawing }
+
+table warning(flaw: Flaw) -> Str {
+  :low     => "short of headroom"
+  :narrow  => "too narrow"
+  :in_wall => "in the wall"
+}
+
+pub view StepSheets(stair: Stair, report: Report, treads: List<Tread>) {
+  <section class="sheets whole-row">
+    <header class="whole-row">
+      <h2>"The steps, one by one"</h2>
+      <p class="note">
+        "Each lies top side up on its board. The heavy line is its front edge, and the dashed one is where the next step's front edge falls. "
+        "Mark each corner along from the board's left end, and up from its bottom edge. Sizes are finished, so add your own for sawing and for housings."
+      </p>
+    </header>
+    for tread in treads {
+      <article class="panel" id="step-{tread.number}">
+        <header>
+          <h3>"Step {tread.number}"</h3>
+          <p>"{tread.board.length} × {tread.board.width} × {stair.design.timber.thickness}"</p>
+          for flaw in Flaw.all if report.names(flaw, tread.number) {
+            <span class="badge danger">{warning(flaw)}</span>
+          }
+        </header>
+        <TreadDrawing stair={stair} tread={tread}/>
+        <Marks marks={tread.marks()} label="Corners of step {tread.number}"/>
+      </article>
+    }
+  </section>
+}
+
+view Marks(marks: List<Mark>, label: Str) {
+  live columns = [
+    data_table.column("letter", "Corner", sortable: false),
+    data_table.column("along", "Along", sortable: false),
+    data_table.column("up", "Up", sortable: false),
+    data_table.column("degrees", "Angle", sortable: false),
+    data_table.column("to_next", "To next", sortable: false),
+  ]
+  live table = data_table.table(marks, mark => mark.letter, @columns)
+
+  <data_table.Table table={@table} label={label} cards={false} class="compact">
+    view cell(mark, field) {
+      match field {
+        "letter" => "{mark.letter}"
+        "along" => "{mark.along}"
+        "up" => "{mark.up}"
+        "degrees" => "{mark.degrees.to_fixed(1)}°"
+        else => "{mark.to_next}"
+      }
+    }
+  </data_table.Table>
+}
