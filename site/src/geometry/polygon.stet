@@ -23,6 +23,11 @@ pub fn bounds(points: [Vector]) -> Bounds {
 pub fn Bounds.extent(self) -> Vector { @high - @low }
 pub fn Bounds.middle(self) -> Vector { (@low + @high) / 2.0 }
 
+// Where the rectangle begins, as a distance in one of the four directions of its sides.
+pub fn Bounds.start_along(self, direction: Vector) -> F64 {
+  min(@low.dot(direction), @high.dot(direction))
+}
+
 // They go clockwise from the top left.
 pub fn Bounds.corners(self) -> List<Vector> {
   [@low, Vector(@high.x, @low.y), @high, Vector(@low.x, @high.y)]

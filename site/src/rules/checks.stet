@@ -70,8 +70,7 @@ fn measure(stair: Stair, step: Step) -> Reading {
 // The distance from the first step to the wall that it faces.
 fn floor_in_front(stair: Stair) -> Int {
   (room, first) = (stair.design.house.room(), stair.course.flights[0])
-  wall = min(room.low.dot(first.ahead), room.high.dot(first.ahead))
-  max(0, polygon.round_down(first.start.dot(first.ahead) - wall))
+  max(0, polygon.round_down(first.start.dot(first.ahead) - room.start_along(first.ahead)))
 }
 
 pub fn Reading.has(self, flaw: Flaw, limits: Limits) -> Bool {

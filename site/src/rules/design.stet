@@ -18,7 +18,7 @@ pub type Nosing = Int where 0 <= it <= 60, "Enter 0 to 60 mm."
 pub type Thickness = Int where 15 <= it <= 100, "Enter 15 to 100 mm."
 pub type Limit = Int where 0 <= it <= 3000, "Enter 0 to 3000 mm."
 
-pub const widest_spread = 4
+pub const widest_spread = 6
 
 pub data Design {
   house: House = House {},

@@ -1,0 +1,123 @@
+// Looks for stairs that suit a house. The search only proposes, and each stair that it offers has
+// been through the same checks as one that's dragged into place.
+import ../geometry/polygon { Bounds }
+import ./checks { Report }
+import ./course { Course, Flight }
+import ./design { Design, RiseCount }
+import ./route { Hand, Route }
+import ./stair { Stair, set_out }
+
+pub data Proposal { stair: Stair, report: Report }
+
+const easy_pace = 630
+const gentlest_rise = 170
+const steepest_rise = 230
+
+const shapes: List<List<Hand>> = [
+  [],
+  [:left],
+  [:right],
+  [:left, :left],
+  [:right, :right],
+  [:left, :right],
+  [:right, :left],
+]
+
+// The best stair that was found of each shape, best first. Each keeps the design's width, and
+// arrives at the same edge of the opening.
+pub fn propose(design: Design) -> List<Proposal> {
+  shapes.filter_map(turns => best_of(candidates(design, turns))).sorted_by(rank)
+}
+
+fn best_of(designs: [Design]) -> Proposal? {
+  var best: Proposal? = none, best_rank = (Int.max_value(), 0)
+  for design in designs {
+    stair = set_out(design)
+    proposal = Proposal { report: checks.inspect(stair), stair }
+    new_rank = rank(proposal)
+    if new_rank < best_rank { (best, best_rank) = (some(proposal), new_rank) }
+  }
+
+  best
+}
+
+fn candidates(design: Design, turns: [Hand]) -> List<Design> {
+  var found = List<Design>()
+  for route in placings(design, turns) {
+    length = polygon.round_down(Course(Design { ..design, route }).length)
+    for (rise_count, going) in slopes(design) {
+      lowest = route.flights[0] + going * (rise_count - 1) - length
+      found.push(Design { ..design, route: route.with_flight(0, lowest), rise_count, spread: none })
+    }
+  }
+
+  found
+}
+
+// Numbers of rises to try, each with goings from a long one, which gives a tight turn deeper inner
+// ends, down to the shortest that's allowed.
+fn slopes(design: Design) -> List<(RiseCount, Int)> {
+  (height, limits) = (design.house.floor_height, design.limits)
+  fewest = min(30, height.ceil_div(limits.rise.clamp(1, steepest_rise)))
+  var found = List<(RiseCount, Int)>()
+  for count in fewest..=max(fewest, height / gentlest_rise) {
+    easiest = max(limits.going, easy_pace - 2 * height / count)
+    for going in Set.of([easiest + 20, easiest, (easiest + limits.going) / 2, Int(limits.going)]) {
+      found.push((count, going))
+    }
+  }
+
+  found
+}
+
+// Places for the turns, chosen from the top down. The lowest flight is left at its shortest.
+fn placings(design: Design, turns: [Hand]) -> List<Route> {
+  edge = design.route.arrival
+  spare = polygon.round(design.house.opening().extent().dot(edge.along())) - design.width
+  offsets: List<Int> = if spare == 0 { [0] } else { [0, spare] }
+  var routes = offsets.map(offset => Route(edge, offset, List.filled(turns.size + 1, 0), turns))
+  for index in reverse 1..=turns.size {
+    routes = routes.flat_map(route => stretches(Design { ..design, route }, index))
+  }
+
+  routes
+}
+
+// A flight may be short, or long enough to put the turn below it against the opening's edge or the
+// wall.
+fn stretches(design: Design, index: Int) -> List<Route> {
+  flight = Course(design).flights[index]
+  to_edge = length_to(design.house.opening(), flight, design.width)
+  to_wall = length_to(design.house.room(), flight, design.width)
+  var routes = List<Route>()
+  for length in Set.of([to_edge, to_wall, to_edge * 2 / 3, 600, 250, 0]) {
+    if length <= to_wall { routes.push(design.route.with_flight(index, length)) }
+  }
+
+  routes
+}
+
+fn length_to(box: Bounds, flight: Flight, width: Int) -> Int {
+  gap = flight.start.dot(flight.ahead) - box.start_along(flight.ahead)
+  max(0, polygon.round(flight.length + gap) - width)
+}
+
+// Lower is better. Keeping to the limits comes first, and then being easy to climb.
+fn rank(proposal: Proposal) -> (Int, Int) {
+  stair = proposal.stair
+  effort =
+    (stair.pace() - easy_pace).abs() + stair.highest_rise() - stair.narrowest_step().inner_end() / 4
+  (shortfall(stair, proposal.report), effort)
+}
+
+// Roughly how many millimeters are missing, in all. It's 0 only for a stair that fits.
+fn shortfall(stair: Stair, report: Report) -> Int {
+  limits = stair.design.limits
+  var total = report.faults.size + max(0, limits.floor_at_foot - report.floor_at_foot)
+  for reading in report.readings {
+    total += reading.past_wall + max(0, limits.inner_end - reading.inner_end)
+    if reading.headroom is some(height) { total += max(0, limits.headroom - height) }
+  }
+
+  total
+}

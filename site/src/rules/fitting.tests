@@ -1,0 +1,27 @@
+import ./design { House }
+import ./samples
+
+fn best(design: Design) -> Proposal { propose(design)[0] }
+
+test "a long opening gets a straight stair with an easy pace" {
+  var design = samples.straight()
+  (design.house.room_x, design.house.opening_left, design.house.opening_x) = (7000, 1500, 4200)
+  found = best(design)
+  expect found.report.fits() and found.stair.design.route.turns.is_empty()
+  expect 628 <= found.stair.pace() <= 632
+}
+
+test "a square well gets a half turn" {
+  house = House { room_x: 3200, room_y: 2000, opening_x: 2200, opening_y: 2000 }
+  found = best(Design { house })
+  route = found.stair.design.route
+  expect found.report.fits() and route.turns.size == 2 and route.has_inner_edge()
+  expect found.stair.design.house == house and found.stair.design.width == 850
+}
+
+test "limits that nothing can meet still get the nearest stairs" {
+  var design = Design {}
+  (design.limits.rise, design.limits.going) = (0, 3000)
+  found = propose(design)
+  expect found.size == 7 and not found.any(proposal => proposal.report.fits())
+}
