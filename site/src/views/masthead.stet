@@ -6,6 +6,7 @@ import uploads
 import widgets/toasts
 import ../rules/design { Design }
 import ../workshop
+import ./proposals { Proposals }
 
 fn save_file() {
   Files.download(File([json.encode(workshop.kept)], "stair.json"))
@@ -29,6 +30,13 @@ action open_file(file: File) {
 }
 
 pub view Masthead() {
+  var is_proposing = false
+
+  fn choose(design: Design) {
+    @is_proposing = false
+    workshop.change(it => it = design)
+  }
+
   <header class="masthead">
     <img src="/icon.svg" alt="" width="28" height="28"/>
     <h1>"Winding Stair Setting Out"</h1>
@@ -60,6 +68,10 @@ pub view Masthead() {
         <Icon name={icons.folder_open}/>"Open"
       </uploads.FileButton>
       <button class="ghost" on.click={save_file()}><Icon name={icons.download}/>"Save"</button>
+      <button class="primary" on.click={@is_proposing = true}>"Find a fit"</button>
     </div>
   </header>
+  if @is_proposing {
+    <Proposals design={workshop.kept} on.choose={choose(value)} on.close={@is_proposing = false}/>
+  }
 }

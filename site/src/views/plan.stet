@@ -14,15 +14,15 @@ import ./step_shape { StepShape }
 const sheet = Vector(560.0, 470.0)
 
 // The room, and any of the stair or the opening that sticks out of it.
-fn frame_for(stair: Stair) -> Frame {
+pub fn subject(stair: Stair) -> Bounds {
   house = stair.design.house
   corners = house.room().corners() + house.opening().corners()
-  Frame(polygon.bounds(corners + stair.steps.flat_map(step => step.outline)), sheet, 42.0)
+  polygon.bounds(corners + stair.steps.flat_map(step => step.outline))
 }
 
 pub view Plan(stair: Stair) {
   // The scale holds still during a drag, or the stair would slip from under the pointer.
-  live frame = frame_for(set_out(workshop.kept))
+  live frame = Frame(subject(set_out(workshop.kept)), sheet, 42.0)
   live house = stair.design.house
 
   <section class="panel" id="plan">
@@ -52,6 +52,7 @@ pub view Plan(stair: Stair) {
       <g class="overlay">
         <Ceiling house={@house} frame={@frame}/>
         <WalkingLine stair={stair} frame={@frame}/>
+        <StepNumbers stair={stair} frame={@frame}/>
         <FlightLengths course={stair.course} frame={@frame}/>
       </g>
       <Handles course={stair.course} frame={@frame}/>
@@ -64,37 +65,42 @@ pub view Plan(stair: Stair) {
   </section>
 }
 
-view Walls(room: Bounds, frame: Frame) {
+pub view Walls(room: Bounds, frame: Frame) {
   live thickness = 10.0 / frame.scale
   live outside = Bounds { low: room.low - @thickness, high: room.high + @thickness }
 
   <path class="masonry" d="{frame.shape(@outside.corners())} {frame.shape(room.corners())}"/>
 }
 
-view Ceiling(house: House, frame: Frame) {
+pub view Ceiling(house: House, frame: Frame) {
   live opening = frame.shape(house.opening().corners())
 
   <path class="ceiling" d="{frame.shape(house.room().corners())} {@opening}"/>
   <path class="opening" d={@opening}/>
 }
 
-// The steps' numbers are strung along the line, where their even spacing can be seen.
-view WalkingLine(stair: Stair, frame: Frame) {
+// Its arrow points up the stair.
+pub view WalkingLine(stair: Stair, frame: Frame) {
   live course = stair.course
   live points = List.filled_by(121, i => @course.walking_point(@course.length * F64(i) / 120.0))
   live ahead = stair.design.route.arrival.outward()
   live top = frame.place(@course.walking_point(@course.length))
   live tip = @top + @ahead * 22.0
   live barb = @ahead.to_right() * 5.0
-  live bead_size = min(1.0, stair.going() * frame.scale / 22.0)
 
   <path class="walking-line" d="{frame.line(@points)} {drafting.path([@top, @tip])}"/>
   <path
     class="walking-line"
     d={drafting.path([@tip - @ahead * 9.0 + @barb, @tip, @tip - @ahead * 9.0 - @barb])}
   />
+}
+
+// The numbers are strung along the walking line, where their even spacing can be seen.
+view StepNumbers(stair: Stair, frame: Frame) {
+  live bead_size = min(1.0, stair.going() * frame.scale / 22.0)
+
   for step in stair.steps {
-    at = frame.place(@course.walking_point(step.station_at(0.5)))
+    at = frame.place(stair.course.walking_point(step.station_at(0.5)))
     <g class="bead" transform="translate({at.x} {at.y}) scale({@bead_size})">
       <circle r="9.5"/>
       <text>"{step.number}"</text>
