@@ -41,8 +41,16 @@ view Page() {
         <Plan stair={workshop.layout}/>
         <SideView stair={workshop.layout} report={workshop.report} step={workshop.selected}/>
         <Verdict stair={workshop.layout} report={workshop.report}/>
-        <CuttingList stair={workshop.layout} report={workshop.report} treads={workshop.treads}/>
-        <StepSheets stair={workshop.layout} report={workshop.report} treads={workshop.treads}/>
+        <CuttingList
+          stair={workshop.kept_layout}
+          report={workshop.kept_report}
+          treads={workshop.treads}
+        />
+        <StepSheets
+          stair={workshop.kept_layout}
+          report={workshop.kept_report}
+          treads={workshop.treads}
+        />
       </main>
     </div>
     <toasts.ToastList/>

@@ -31,7 +31,12 @@ pub live current = match @drag {
 
 pub live layout = set_out(@current)
 pub live report = checks.inspect(@layout)
-pub live treads = boards.treads(@layout)
+
+// The cutting list and the steps' sheets are too much to redraw at each move, so they wait for the
+// drop.
+pub live kept_layout = set_out(@kept)
+pub live kept_report = checks.inspect(@kept_layout)
+pub live treads = boards.treads(@kept_layout)
 
 // Until a step is picked, the one with the least headroom is shown.
 pub live selected = @layout.steps.first_where(step => step.number == @picked_number)

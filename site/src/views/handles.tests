@@ -33,6 +33,7 @@ test "a flight is dragged by its steps, and is checked on the way" {
   tab.pointer_up()
   point_at(tab, 2300.0, 400.0)
   expect flights(tab) == ["450", "1850"]
+  expect tab.texts(css("#step-14 header p")) == ["850 × 212 × 40"]
 }
 
 test "a turn that's dragged into the wall has its steps named" {

@@ -5,7 +5,7 @@ import ../gesture
 import ../rules/course { Course }
 import ../rules/design { House }
 import ../rules/moves
-import ../rules/stair { Stair, set_out }
+import ../rules/stair { Stair }
 import ../workshop
 import ./drafting { Dimension, Frame }
 import ./handles { Handles }
@@ -22,7 +22,7 @@ pub fn subject(stair: Stair) -> Bounds {
 
 pub view Plan(stair: Stair) {
   // The scale holds still during a drag, or the stair would slip from under the pointer.
-  live frame = Frame(subject(set_out(workshop.kept)), sheet, 42.0)
+  live frame = Frame(subject(workshop.kept_layout), sheet, 42.0)
   live house = stair.design.house
 
   <section class="panel" id="plan">
