@@ -67,6 +67,16 @@
 .headroom .dimension { font-size: 1.15em; font-weight: 600 }
 .headroom .dimension path { stroke-width: 1.3 }
 
+#model .drawing { margin: auto 0 }
+#model .tread { cursor: pointer }
+.far-wall { fill: var(--offcut); stroke: var(--masonry) }
+.ground { fill: var(--masonry); fill-opacity: 0.6 }
+.shadow { fill: #000; fill-opacity: 0.1 }
+.riser { fill: var(--oak-shade); stroke: var(--oak-line); stroke-width: 0.6 }
+.trimmer { fill: var(--chalk); fill-opacity: 0.14 }
+.bearing { display: flex; align-items: center; gap: 0.75rem; font-weight: 400; white-space: nowrap }
+.bearing input { flex: 1; min-width: 0 }
+
 .board { fill: var(--offcut); stroke: var(--faint) }
 .front { stroke: var(--oak-line); stroke-width: 3.5; stroke-linecap: round }
 .going text { stroke: none }

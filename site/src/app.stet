@@ -6,6 +6,7 @@ import ./gesture
 import ./views/cutting_list { CuttingList }
 import ./views/masthead { Masthead }
 import ./views/measurements { Measurements }
+import ./views/model { Model }
 import ./views/plan { Plan }
 import ./views/side_view { SideView }
 import ./views/step_sheets { StepSheets }
@@ -41,6 +42,7 @@ view Page() {
         <Plan stair={workshop.layout}/>
         <SideView stair={workshop.layout} report={workshop.report} step={workshop.selected}/>
         <Verdict stair={workshop.layout} report={workshop.report}/>
+        <Model stair={workshop.layout}/>
         <CuttingList
           stair={workshop.kept_layout}
           report={workshop.kept_report}
