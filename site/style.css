@@ -62,9 +62,10 @@ h3 { font-size: 1.1rem; margin: 0 }
 .whole-row { grid-column: 1 / -1 }
 .fault { color: var(--fault); font-weight: 600 }
 
-.compact { --background: var(--paper); --card: var(--paper); border: 0; border-radius: 0; background: none; font-variant-numeric: tabular-nums }
+.compact, .compact tr { --row-background: var(--paper) }
+.compact { border: 0; border-radius: 0; background: none; font-variant-numeric: tabular-nums }
 .compact table { width: 100%; min-width: 0 !important; table-layout: auto }
-.compact :is(td, th) { height: auto; padding: 0.15rem 0.4rem; white-space: nowrap }
+.compact :is(td, th) { height: auto; padding: 0.15rem 0.4rem; background: none; white-space: nowrap }
 
 .sheets { display: grid; grid-template-columns: repeat(auto-fill, minmax(min(340px, 100%), 1fr)); gap: 0.75rem; margin-top: 0.75rem }
 .sheets > header p { max-width: 50rem; margin: 0.25rem 0 0 }

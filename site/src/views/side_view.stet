@@ -27,6 +27,7 @@ fn frame_for(stair: Stair) -> Frame {
 pub view SideView(stair: Stair, report: Report, step: Step) {
   live frame = frame_for(stair)
   live pinch = headroom.pinch(stair, step)
+  live standing_at = step.station_at(0.4)
   live beyond_top = stair.course.length + floor_shown * 0.8
   live floor_height = stair.design.house.floor_height
 
@@ -50,7 +51,7 @@ pub view SideView(stair: Stair, report: Report, step: Step) {
           on.click={workshop.select(each.number)}
         />
       }
-      <Climber feet={@frame.place(at(step.station_at(0.4), step.level))} scale={@frame.scale}/>
+      <Climber feet={@frame.place(at(@standing_at, step.level))} scale={@frame.scale}/>
       <Dimension
         from={@frame.place(at(@beyond_top, 0))}
         to={@frame.place(at(@beyond_top, @floor_height))}
@@ -65,7 +66,7 @@ pub view SideView(stair: Stair, report: Report, step: Step) {
             from={@frame.place(at(pinch.station, stair.design.house.ceiling()))}
             to={@frame.place(at(pinch.station, pinch.pitch_height))}
             words="{pinch.headroom}"
-            stand_off={22.0}
+            stand_off={(@standing_at + 300.0 - pinch.station) * @frame.scale}
           />
         </g>
       }

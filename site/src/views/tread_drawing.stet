@@ -8,8 +8,9 @@ import ./wording
 
 const sheet = Vector(420.0, 250.0)
 
-// A side that's shorter than this on the sheet has its length only in the table.
-const shortest_captioned = 40.0
+// A side that has a letter this near its middle has its length only in the table, since a figure
+// that's half covered could be misread.
+const caption_room = 22.0
 
 const letter_spacing = 14.0
 
@@ -42,7 +43,7 @@ pub view TreadDrawing(stair: Stair, tread: Tread) {
     <g class="sides">
       for i, side in polygon.sides(tread.corners) key i {
         line = Segment(@frame.place(side.to), @frame.place(side.from))
-        if line.length() >= shortest_captioned {
+        if @letters.all(letter => (letter - line.at(0.5)).length() >= caption_room) {
           <Caption line={line} words="{polygon.round(side.length())}"/>
         }
       }
@@ -53,12 +54,15 @@ pub view TreadDrawing(stair: Stair, tread: Tread) {
   </svg>
 }
 
-// Each letter goes just outside its corner, and two that would overlap are moved apart.
+// Each letter goes just outside its corner, or inside at a notch, and two that would overlap are
+// moved apart.
 fn letter_places(corners: [Vector]) -> List<Vector> {
   sides = polygon.sides(corners)
   var places = List.filled_by(sides.size, i => {
-    along = sides[(i + sides.size - 1) % sides.size].direction() + sides[i].direction()
-    corners[i] + along.unit().to_right() * 12.0
+    arriving = sides[(i + sides.size - 1) % sides.size].direction()
+    is_notch = arriving.cross(sides[i].direction()) > 0.0
+    outward = (arriving + sides[i].direction()).unit().to_right()
+    corners[i] + outward * if is_notch { -10.0 } else { 12.0 }
   })
 
   for i, side in sides {
