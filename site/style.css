@@ -65,7 +65,7 @@ h3 { font-size: 1.1rem; margin: 0 }
 .compact, .compact tr { --row-background: var(--paper) }
 .compact { border: 0; border-radius: 0; background: none; font-variant-numeric: tabular-nums }
 .compact table { width: 100%; min-width: 0 !important; table-layout: auto }
-.compact :is(td, th) { height: auto; padding: 0.15rem 0.4rem; background: none; white-space: nowrap }
+.compact :is(td, th) { height: auto; padding: 0.15rem 0.25rem; background: none; white-space: nowrap }
 
 .sheets { display: grid; grid-template-columns: repeat(auto-fill, minmax(min(340px, 100%), 1fr)); gap: 0.75rem; margin-top: 0.75rem }
 .sheets > header p { max-width: 50rem; margin: 0.25rem 0 0 }
@@ -81,4 +81,13 @@ h3 { font-size: 1.1rem; margin: 0 }
 @media screen and (max-width: 700px) {
   h1 { font-size: 1.2rem }
   .bench { grid-template-columns: minmax(0, 1fr); padding: 0.5rem }
+}
+
+@media print {
+  :root { --desk: white; --paper: white; --font-size: 12px }
+  .masthead .row, aside.panel, .panel header button, .hint, .bearing, .timber { display: none }
+  .handle { visibility: hidden }
+  .workshop { display: block }
+  .sheets { grid-template-columns: repeat(2, minmax(0, 1fr)); break-before: page }
+  .panel { break-inside: avoid }
 }

@@ -54,12 +54,12 @@ table flaw_in(field: Str) -> Flaw? {
 pub view CuttingList(stair: Stair, report: Report, treads: List<Tread>) {
   live rows = lines(stair, report, treads)
   live columns = [
-    data_table.column("step", "Step"),
-    data_table.column("rise", "Rise", numeric: true),
-    data_table.column("height", "Height", numeric: true),
-    data_table.column("inner_end", "Inner end", numeric: true),
-    data_table.column("headroom", "Headroom", numeric: true),
-    data_table.column("board_length", "Board", numeric: true),
+    data_table.column("step", "Step", sortable: false),
+    data_table.column("rise", "Rise", sortable: false),
+    data_table.column("height", "Height", sortable: false),
+    data_table.column("inner_end", "Inner end", sortable: false),
+    data_table.column("headroom", "Headroom", sortable: false),
+    data_table.column("board_length", "Board", sortable: false),
   ]
   live table = data_table.table(@rows, row => "{row.step}", @columns, is_paged: false)
   live square_meters = F64(treads.sum(tread => tread.board.area())) / 1e6

@@ -68,6 +68,9 @@ pub view Masthead() {
         <Icon name={icons.folder_open}/>"Open"
       </uploads.FileButton>
       <button class="ghost" on.click={save_file()}><Icon name={icons.download}/>"Save"</button>
+      <button class="ghost wide-only" on.click={Window.print()}>
+        <Icon name={icons.printer}/>"Print"
+      </button>
       <button class="primary" on.click={@is_proposing = true}>"Find a fit"</button>
     </div>
   </header>

@@ -26,7 +26,7 @@ pub view Plan(stair: Stair) {
   live house = stair.design.house
 
   <section class="panel" id="plan">
-    <header><h2>"Plan"</h2><p>"Drag a flight, a turn or the foot."</p></header>
+    <header><h2>"Plan"</h2><p class="hint">"Drag a flight, a turn or the foot."</p></header>
     <svg
       class="drawing"
       viewBox="0 0 {sheet.x} {sheet.y}"

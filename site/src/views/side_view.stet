@@ -33,7 +33,8 @@ pub view SideView(stair: Stair, report: Report, step: Step) {
 
   <section class="panel" id="side">
     <header>
-      <h2>"Side view"</h2><p>"Unrolled along the walking line. Pick a step to stand on."</p>
+      <h2>"Side view"</h2>
+      <p>"Unrolled along the walking line. "<span class="hint">"Pick a step to stand on."</span></p>
     </header>
     <svg
       class="drawing"

@@ -1,14 +1,21 @@
 // A sheet for each step, with all that's needed to mark it out.
+import browser
+import icons { Icon }
 import extra/data_table
 import ../rules/boards { Mark, Tread }
 import ../rules/checks { Flaw, Report }
 import ../rules/stair { Stair }
+import ./template
 import ./tread_drawing { TreadDrawing }
 
 table warning(flaw: Flaw) -> Str {
   :low     => "short of headroom"
   :narrow  => "too narrow"
   :in_wall => "in the wall"
+}
+
+fn download(tread: Tread) {
+  Files.download(File([template.svg(tread)], "step-{tread.number}.svg"))
 }
 
 pub view StepSheets(stair: Stair, report: Report, treads: List<Tread>) {
@@ -28,6 +35,13 @@ pub view StepSheets(stair: Stair, report: Report, treads: List<Tread>) {
           for flaw in Flaw.all if report.names(flaw, tread.number) {
             <span class="badge danger">{warning(flaw)}</span>
           }
+          <button
+            class="ghost small end"
+            aria-label="Full-size template of step {tread.number}"
+            on.click={download(tread)}
+          >
+            <Icon name={icons.download}/>"Template"
+          </button>
         </header>
         <TreadDrawing stair={stair} tread={tread}/>
         <Marks marks={tread.marks()} label="Corners of step {tread.number}"/>

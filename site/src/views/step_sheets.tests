@@ -24,3 +24,12 @@ test "a kite's sheet has its sides, its angles and its board" {
   expect tab.texts(css("#step-2 td"))[10..15] == ["C", "329", "520", "120.0°", "380"]
   expect tab.texts(css("#step-2 .badge")) == ["too narrow"]
 }
+
+test "a template has one unit to the millimeter" {
+  tab = open_with(samples.straight())
+  tab.click("Full-size template of step 12")
+  file = tab.downloads()[0]
+  expect file.name == "step-12.svg"
+  expect file.text().contains(`width="820mm" height="270mm" viewBox="-10 -10 820 270"`)
+  expect file.text().contains(`d="M 0 250 L 800 250 L 800 0 L 0 0 Z" stroke="black"`)
+}
