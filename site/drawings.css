@@ -90,6 +90,7 @@
 .legend .for-room::before { border-top: 6px solid var(--masonry) }
 
 @media screen and (max-width: 480px) {
-  .drawing { font-size: 17px }
+  :is(#plan, #side) .drawing { font-size: 17px }
+  .handle > * { scale: 1.3 }
   .bead text { font-size: 14px }
 }

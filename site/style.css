@@ -74,13 +74,19 @@ h3 { font-size: 1.1rem; margin: 0 }
 .timber label { display: flex; align-items: center; gap: 0.4rem; font-weight: 400 }
 .timber [type="number"] { width: 4rem }
 
+/* With no room for the fields at the side, they go below the drawings that they change. */
 @media screen and (max-width: 1000px) {
-  .workshop { grid-template-columns: minmax(0, 1fr) }
+  .workshop { grid-template-columns: repeat(2, minmax(0, 1fr)); align-items: stretch; gap: 0.5rem; padding: 0.5rem }
+  .workshop > aside { grid-column: 1 / -1; order: 1 }
+  .bench { display: contents }
+  #model, #list, .sheets { order: 2 }
 }
 
 @media screen and (max-width: 700px) {
   h1 { font-size: 1.2rem }
-  .bench { grid-template-columns: minmax(0, 1fr); padding: 0.5rem }
+  .workshop { grid-template-columns: minmax(0, 1fr) }
+  #plan, .verdict { order: -1 }
+  .compact :is(td, th) { font-size: 0.8rem }
 }
 
 @media print {

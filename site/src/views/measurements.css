@@ -12,5 +12,5 @@ input:invalid { border-color: var(--fault) }
 }
 
 @media screen and (max-width: 1000px) {
-  aside { margin: 0.5rem 0.5rem 0 }
+  aside { margin: 0 }
 }
