@@ -6,17 +6,17 @@ import ../geometry/polygon { Bounds }
 import ../geometry/vector { Vector }
 import ./route { Route }
 
-pub type FloorHeight = Int where 1000 <= it <= 5000, "Enter 1000 to 5000 mm."
-pub type FloorThickness = Int where 20 <= it <= 800, "Enter 20 to 800 mm."
-pub type Span = Int where 500 <= it <= 10_000, "Enter 500 to 10000 mm."
-pub type Distance = Int where 0 <= it <= 10_000, "Enter 0 to 10000 mm."
-pub type Width = Int where 550 <= it <= 1500, "Enter 550 to 1500 mm."
-pub type RiseCount = Int where 3 <= it <= 30, "Enter 3 to 30 rises."
-pub type Inset = Int where 200 <= it <= 500, "Enter 200 to 500 mm, or leave it blank."
+pub type FloorHeight = Int where 1000 <= it <= 5000
+pub type FloorThickness = Int where 20 <= it <= 800
+pub type Span = Int where 500 <= it <= 10_000
+pub type Distance = Int where 0 <= it <= 10_000
+pub type Width = Int where 550 <= it <= 1500
+pub type RiseCount = Int where 3 <= it <= 30
+pub type Inset = Int where 200 <= it <= 500
 pub type Spread = Int where 0 <= it <= widest_spread
-pub type Nosing = Int where 0 <= it <= 60, "Enter 0 to 60 mm."
-pub type Thickness = Int where 15 <= it <= 100, "Enter 15 to 100 mm."
-pub type Limit = Int where 0 <= it <= 3000, "Enter 0 to 3000 mm."
+pub type Nosing = Int where 0 <= it <= 60
+pub type Thickness = Int where 15 <= it <= 100
+pub type Limit = Int where 0 <= it <= 3000
 
 pub const widest_spread = 6
 

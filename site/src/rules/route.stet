@@ -19,8 +19,8 @@ const narrowest_well = 100
 
 const shortest_straight_stair = 300
 
-pub type FlightLength = Int where 0 <= it <= longest_flight, "Enter 0 to 10000 mm."
-pub type Offset = Int where -longest_flight <= it <= longest_flight, "Enter -10000 to 10000 mm."
+pub type FlightLength = Int where 0 <= it <= longest_flight
+pub type Offset = Int where -longest_flight <= it <= longest_flight
 
 // Flights and turns are listed from the foot, and there's a flight on each side of every turn,
 // though its length may be 0.

@@ -103,6 +103,8 @@ view TimberFields(timber: Timber) {
       "Thickness"
       <input
         type="number"
+        min="15"
+        max="100"
         value={timber.thickness}
         on.change={change(it => it.timber.thickness = value)}
       />
@@ -111,6 +113,8 @@ view TimberFields(timber: Timber) {
       "Nosing"
       <input
         type="number"
+        min="0"
+        max="60"
         value={timber.nosing}
         on.change={change(it => it.timber.nosing = value)}
       />

@@ -1,4 +1,5 @@
-// The fields in which the builder gives his measurements, his stair and his limits.
+// The fields in which the builder gives his measurements, his stair and his limits. Each repeats
+// its type's range as `min` and `max`, so that the browser can say why an entry was refused.
 import icons { Icon }
 import widgets/tabs
 import ../geometry/polygon
@@ -46,6 +47,8 @@ view HouseFields(house: House) {
       "Floor to floor"
       <input
         type="number"
+        min="1000"
+        max="5000"
         value={house.floor_height}
         on.change={change(it => it.house.floor_height = value)}
       />
@@ -54,6 +57,8 @@ view HouseFields(house: House) {
       "Upper floor's thickness"
       <input
         type="number"
+        min="20"
+        max="800"
         value={house.floor_thickness}
         on.change={change(it => it.house.floor_thickness = value)}
       />
@@ -66,6 +71,8 @@ view HouseFields(house: House) {
       "Left to right"
       <input
         type="number"
+        min="500"
+        max="10000"
         value={house.opening_x}
         on.change={change(it => it.house.opening_x = value)}
       />
@@ -74,6 +81,8 @@ view HouseFields(house: House) {
       "Top to bottom"
       <input
         type="number"
+        min="500"
+        max="10000"
         value={house.opening_y}
         on.change={change(it => it.house.opening_y = value)}
       />
@@ -82,6 +91,8 @@ view HouseFields(house: House) {
       "From the left wall"
       <input
         type="number"
+        min="0"
+        max="10000"
         value={house.opening_left}
         on.change={change(it => it.house.opening_left = value)}
       />
@@ -90,6 +101,8 @@ view HouseFields(house: House) {
       "From the top wall"
       <input
         type="number"
+        min="0"
+        max="10000"
         value={house.opening_top}
         on.change={change(it => it.house.opening_top = value)}
       />
@@ -99,11 +112,23 @@ view HouseFields(house: House) {
     <legend>"The room below"</legend>
     <label>
       "Left wall to right"
-      <input type="number" value={house.room_x} on.change={change(it => it.house.room_x = value)}/>
+      <input
+        type="number"
+        min="500"
+        max="10000"
+        value={house.room_x}
+        on.change={change(it => it.house.room_x = value)}
+      />
     </label>
     <label>
       "Top wall to bottom"
-      <input type="number" value={house.room_y} on.change={change(it => it.house.room_y = value)}/>
+      <input
+        type="number"
+        min="500"
+        max="10000"
+        value={house.room_y}
+        on.change={change(it => it.house.room_y = value)}
+      />
     </label>
   </fieldset>
 }
@@ -115,13 +140,21 @@ view StepFields(design: Design) {
       "Number of rises"
       <input
         type="number"
+        min="3"
+        max="30"
         value={design.rise_count}
         on.change={change(it => it.rise_count = value)}
       />
     </label>
     <label>
       "Width"
-      <input type="number" value={design.width} on.change={change(it => it.width = value)}/>
+      <input
+        type="number"
+        min="550"
+        max="1500"
+        value={design.width}
+        on.change={change(it => it.width = value)}
+      />
     </label>
     if design.route.has_inner_edge() {
       <label>
@@ -156,6 +189,8 @@ view RouteFields(route: Route) {
         "Flight {index + 1}"
         <input
           type="number"
+          min="0"
+          max="10000"
           value={length}
           on.change={workshop.set_route(route.with_flight(index, value))}
         />
@@ -188,7 +223,13 @@ view RouteFields(route: Route) {
     </label>
     <label>
       "Along that edge"
-      <input type="number" value={route.offset} on.change={change(it => it.route.offset = value)}/>
+      <input
+        type="number"
+        min="-10000"
+        max="10000"
+        value={route.offset}
+        on.change={change(it => it.route.offset = value)}
+      />
     </label>
   </fieldset>
 }
@@ -216,6 +257,8 @@ view LimitFields(limits: Limits) {
       "Headroom"
       <input
         type="number"
+        min="0"
+        max="3000"
         value={limits.headroom}
         on.change={change(it => it.limits.headroom = value)}
       />
@@ -224,18 +267,28 @@ view LimitFields(limits: Limits) {
       "Depth at the inner end"
       <input
         type="number"
+        min="0"
+        max="3000"
         value={limits.inner_end}
         on.change={change(it => it.limits.inner_end = value)}
       />
     </label>
     <label>
       "Going on the walking line"
-      <input type="number" value={limits.going} on.change={change(it => it.limits.going = value)}/>
+      <input
+        type="number"
+        min="0"
+        max="3000"
+        value={limits.going}
+        on.change={change(it => it.limits.going = value)}
+      />
     </label>
     <label>
       "Floor in front of step 1"
       <input
         type="number"
+        min="0"
+        max="3000"
         value={limits.floor_at_foot}
         on.change={change(it => it.limits.floor_at_foot = value)}
       />
@@ -245,7 +298,13 @@ view LimitFields(limits: Limits) {
     <legend>"At most"</legend>
     <label>
       "Rise"
-      <input type="number" value={limits.rise} on.change={change(it => it.limits.rise = value)}/>
+      <input
+        type="number"
+        min="0"
+        max="3000"
+        value={limits.rise}
+        on.change={change(it => it.limits.rise = value)}
+      />
     </label>
   </fieldset>
   <p class="note">"These limits are your own. The page doesn't know the building regulations."</p>

@@ -1,4 +1,4 @@
-import test_tabs { css, open_tab }
+import test_tabs { css, open_tab, role }
 import ./helpers { enter, flights }
 
 with test_tabs
@@ -60,4 +60,11 @@ test "the builder can say how far the fan spreads" {
   expect tab.count(css("#plan .tapered")) == 5
   tab.type("Extra steps fanned on each side of a turn", "Auto")
   expect tab.count(css("#plan .tapered")) == 9
+}
+
+test "a refused entry says what's allowed" {
+  tab = open_tab("/")
+  tab.type("Floor to floor", "278")
+  tab.press("tab")
+  expect tab.has_text(role(:alert), "1000")
 }

@@ -60,7 +60,7 @@ fn complaint(flaw: Flaw, limits: Limits) -> Text {
 
 table remedy(flaw: Flaw) -> Str {
   :low     => "Bring more of the stair under the opening."
-  :narrow  => "Give the turn longer flights to fan into, or move the walking line inward."
+  :narrow  => "Fan more steps, or lengthen the flights beside the turn."
   :in_wall => "Move the stair back into the room."
 }
 
