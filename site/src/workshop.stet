@@ -17,6 +17,7 @@ var history = undo.History<Design>.new()
 live saved = storage.slot("design", Design {}, on.outside_change: @history.clear())
 
 pub live kept = @saved.value
+pub live is_unreadable = @saved.is_unreadable
 pub live can_undo = @history.can_undo()
 pub live can_redo = @history.can_redo()
 

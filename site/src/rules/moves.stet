@@ -32,6 +32,9 @@ pub fn moved(design: Design, grip: Grip, shift: Vector, snaps: Bool = true) -> R
     :turn(index) => [index, index + 1]
   }
 
+  // Another tab may have removed a turn since the grip was taken.
+  if indexes.any(index => index >= route.flights.size) { return route }
+
   for index in indexes {
     sideways = course.flights[index].ahead.to_right()
     route = slide(route, course, index, amount(design, index, sideways, shift, snaps))

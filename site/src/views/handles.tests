@@ -84,3 +84,13 @@ test "a whole drag is one step to undo" {
   tab.click("Undo")
   expect flights(tab) == ["1150", "1850"] and tab.is_disabled("Undo")
 }
+
+test "another tab can take away the flight that's being dragged" {
+  (other, tab) = (open_tab("/"), open_tab("/"))
+  other.click("Stair")
+  pull_top_flight(tab)
+  other.click("Remove turn 1")
+  point_at(tab, 2300.0, 500.0)
+  tab.pointer_up()
+  expect flights(tab) == ["3668"]
+}

@@ -74,6 +74,9 @@ pub view Masthead() {
       <button class="primary" on.click={@is_proposing = true}>"Find a fit"</button>
     </div>
   </header>
+  if workshop.is_unreadable {
+    <p class="alert warning">"Your saved stair couldn't be read, so this is the sample one."</p>
+  }
   if @is_proposing {
     <Proposals design={workshop.kept} on.choose={choose(value)} on.close={@is_proposing = false}/>
   }

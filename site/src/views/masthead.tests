@@ -71,3 +71,11 @@ test "a file that isn't a stair is refused, and the design stays" {
   expect tab.is_visible("That file isn't a stair that this page saved.")
   expect tab.value("Floor to floor") == "2650"
 }
+
+test "a saved stair that can't be read isn't passed off as the sample" {
+  tab = open_tab("/")
+  expect tab.count(css(".alert")) == 0
+  tab.store(:local, "design", `{"width": 5}`)
+  tab.reload()
+  expect tab.is_visible("Your saved stair couldn't be read, so this is the sample one.")
+}
