@@ -52,3 +52,11 @@ test "each tread fits its board, and no board at another angle is smaller" (choi
     }
   }
 }
+
+test "a tapered tread reaches under the next by the nosing, all the way across" {
+  stair = set_out(Design {})
+  for step in stair.steps[..13] {
+    under = cut_outline(stair, step).map(corner => step.back.offset_of(corner).round_to(2))
+    expect under.max() == 30.0 and under.count(depth => depth == 30.0) == 2
+  }
+}

@@ -43,6 +43,15 @@ pub fn inspect(stair: Stair) -> Report {
     if reading.inner_end < limits.inner_end { is_named(result.faults, :narrow, reading.number) }
   }
 
+  // A step is only named for a flaw that it has.
+  claim every fault in result.faults {
+    if fault is :steps(flaw, numbers) {
+      every number in numbers {
+        any reading in result.readings { reading.number == number and reading.has(flaw, limits) }
+      }
+    }
+  }
+
   readings = stair.steps.map(step => measure(stair, step))
   floor_at_foot = floor_in_front(stair)
   faults = step_faults(readings, stair.design.limits) + stair_faults(stair, floor_at_foot)
@@ -74,6 +83,10 @@ fn floor_in_front(stair: Stair) -> Int {
 }
 
 pub fn Reading.has(self, flaw: Flaw, limits: Limits) -> Bool {
+  // A step that just meets a limit is within it.
+  claim if flaw == :low and (@headroom else limits.headroom) >= limits.headroom { not result }
+  claim if flaw == :narrow and @inner_end >= limits.inner_end { not result }
+
   match flaw {
     :low => @headroom is some(height) and height < limits.headroom
     :narrow => @inner_end < limits.inner_end
@@ -82,13 +95,6 @@ pub fn Reading.has(self, flaw: Flaw, limits: Limits) -> Bool {
 }
 
 fn step_faults(readings: [Reading], limits: Limits) -> List<Fault> {
-  // A step is only named for a flaw that it has.
-  claim every fault in result {
-    fault is :steps(flaw, numbers) and every number in numbers {
-      any reading in readings { reading.number == number and reading.has(flaw, limits) }
-    }
-  }
-
   var faults = List<Fault>()
   for flaw in Flaw.all {
     numbers = readings.filter(reading => reading.has(flaw, limits)).map(reading => reading.number)

@@ -51,3 +51,12 @@ test "the very tip of a winder counts, if it's under the ceiling" {
   design = Design { route: Route(:left, 0, [1, 0], [:right]), width: 550, rise_count: 10 }
   expect headrooms(design)[8] == -240
 }
+
+test "a winder is measured at its wide end, where the walking line is already in the open" {
+  var design = samples.three_winders()
+  (design.house.opening_left, design.house.opening_x) = (100, 800)
+
+  // The last of the ceiling is over (100, 0), which is 379.4 past the kite's front and 242.8 short
+  // of its back. So the pitch line is at 1391 + 696 × 0.6098, and the ceiling is at 2543.
+  expect headrooms(design)[1..] == [727, none]
+}

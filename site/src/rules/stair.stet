@@ -30,6 +30,7 @@ pub data Step {
 pub data Stair { design: Design, course: Course, rises: List<Int>, steps: List<Step>, spread: Int }
 
 pub fn set_out(design: Design) -> Stair {
+  claim result.design == design
   claim result.rises.size == design.rise_count and result.steps.size == design.rise_count - 1
   claim result.rises.sum() == design.house.floor_height
   claim every one in result.rises {

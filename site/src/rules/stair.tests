@@ -85,3 +85,17 @@ test "the top step ends at the opening's edge" (choices: Choices) {
   back = stair.steps[stair.steps.size - 1].back
   expect back.from.dot(outward).is_near(edge, 0.01) and back.to.dot(outward).is_near(edge, 0.01)
 }
+
+test "an inner end is the least distance between any points of the two edges" (choices: Choices) {
+  step = set_out(choices.design()).narrowest_step()
+  var least = F64.infinity()
+  for i in 0..=100 {
+    for j in 0..=100 {
+      least = min(least, (step.front.at(F64(i) / 100.0) - step.back.at(F64(j) / 100.0)).length())
+    }
+  }
+
+  // The points that were tried may miss the closest by half their spacing.
+  missed_by = (step.front.length() + step.back.length()) / 200.0
+  expect least - missed_by - 1.0 <= F64(step.inner_end()) <= least + polygon.hair
+}
