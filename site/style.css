@@ -60,6 +60,7 @@ h3 { font-size: 1.1rem; margin: 0 }
 .panel p { margin: 0 }
 .panel > header p, .note { color: var(--muted-foreground); font-size: 0.8rem }
 .whole-row { grid-column: 1 / -1 }
+.stepper { display: grid; grid-template-columns: 1fr auto auto; align-items: center }
 .fault { color: var(--fault); font-weight: 600 }
 
 .compact, .compact tr { --row-background: var(--paper) }

@@ -1,4 +1,5 @@
 // The stair unrolled along its walking line, with the ceiling that's over it.
+import icons { Icon }
 import ../geometry/polygon { Bounds }
 import ../geometry/vector { Segment, Vector }
 import ../rules/checks { Report }
@@ -72,15 +73,37 @@ pub view SideView(stair: Stair, report: Report, step: Step) {
         </g>
       }
     </svg>
+    <Readout step={step} step_count={stair.steps.size} clearance={@pinch?.headroom}/>
+  </section>
+}
+
+view Readout(step: Step, step_count: Int, clearance: Int?) {
+  <div class="stepper">
     <p class="note readout">
       "Step {step.number} is {step.level} above the floor, "
-      if @pinch is some(pinch) {
-        "and has {pinch.headroom} of headroom over its pitch line."
+      if clearance is some(height) {
+        "and has {height} of headroom over its pitch line."
       } else {
         "and is all under the opening."
       }
     </p>
-  </section>
+    <button
+      class="ghost icon small hint"
+      aria-label="Go down a step"
+      disabled={step.number == 1}
+      on.click={workshop.select(step.number - 1)}
+    >
+      <Icon name={icons.chevron_left}/>
+    </button>
+    <button
+      class="ghost icon small hint"
+      aria-label="Go up a step"
+      disabled={step.number == step_count}
+      on.click={workshop.select(step.number + 1)}
+    >
+      <Icon name={icons.chevron_right}/>
+    </button>
+  </div>
 }
 
 // The band above the pitch line that the ceiling has to keep out of.

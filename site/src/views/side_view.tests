@@ -1,7 +1,7 @@
 import test_tabs { css, open_tab }
 import ../rules/samples
 import ../rules/stair { set_out }
-import ./helpers { enter }
+import ./helpers { enter, open_with }
 
 test "the ceiling is one slab, which ends at the opening's edge" {
   spans = ceiling_spans(set_out(samples.straight()))
@@ -32,4 +32,22 @@ test "the picked step can be taken away" with test_tabs {
   tab.click("Stair")
   enter(tab, "Number of rises", 14)
   expect tab.has_text(css(".readout"), "Step 2 is 397 above the floor")
+}
+
+test "the buttons walk up and down the stair, as far as its ends" with test_tabs {
+  tab = open_tab("/")
+  tab.click("Go down a step")
+  expect tab.has_text(css(".readout"), "Step 1 is") and tab.is_disabled("Go down a step")
+  for _ in 0..13 { tab.click("Go up a step") }
+  expect tab.attribute(css("#plan .selected"), "data-step") == "14"
+    and tab.is_disabled("Go up a step")
+}
+
+test "steps and the ceiling are drawn at their own heights" with test_tabs {
+  tab = open_with(samples.straight())
+  frame = frame_for(set_out(samples.straight()))
+  expect tab.attribute(css("#side [data-step='3']"), "d")
+    == frame.shape(block(at(500.0, 0), at(750.0, 600)))
+  expect tab.attribute(css("#side .slab + .slab"), "d")
+    == frame.shape(block(at(3000.0, 2400), at(3520.0, 2600)))
 }

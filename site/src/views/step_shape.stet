@@ -8,6 +8,7 @@ pub view StepShape(step: Step, path: Str, ...path) {
     class.tapered={step.is_tapered()}
     class.faulty={workshop.report.names_step(step.number)}
     class.selected={step.number == workshop.selected.number}
+    role="presentation"
     data-step={step.number}
     d={path}
     ...
