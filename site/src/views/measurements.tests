@@ -1,5 +1,5 @@
 import test_tabs { css, open_tab, role }
-import ./helpers { enter, flights }
+import ./helpers { enter, flights, verdict }
 
 with test_tabs
 
@@ -67,4 +67,21 @@ test "a refused entry says what's allowed" {
   tab.type("Floor to floor", "278")
   tab.press("tab")
   expect tab.has_text(role(:alert), "1000")
+}
+
+test "the opening's place, the width and the arrival each move the stair" {
+  tab = open_tab("/")
+  enter(tab, "From the left wall", 300)
+  enter(tab, "From the top wall", 250)
+  expect verdict(tab) == ["The floor in front of step 1 is 650 deep, and you want 700."]
+
+  tab.click("Stair")
+  enter(tab, "Width", 900)
+  enter(tab, "Along that edge", 20)
+  expect verdict(tab).has("The floor in front of step 1 is 580 deep, and you want 700.")
+
+  // The top flight now runs down the plan, and the lowest starts 1150 to the left of x = 1300.
+  tab.type("At its edge on the", "bottom")
+  enter(tab, "Along that edge", 1000)
+  expect verdict(tab).has("The floor in front of step 1 is 150 deep, and you want 700.")
 }

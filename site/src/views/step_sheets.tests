@@ -33,3 +33,10 @@ test "a template has one unit to the millimeter" {
   expect file.text().contains(`width="820mm" height="270mm" viewBox="-10 -10 820 270"`)
   expect file.text().contains(`d="M 0 250 L 800 250 L 800 0 L 0 0 Z" stroke="black"`)
 }
+
+test "the heavy line runs from corner A to corner B" {
+  tab = open_with(samples.straight())
+  outline = tab.attribute(css("#step-1 .tread"), "d") else panic("the tread is drawn")
+  front = tab.attribute(css("#step-1 .front"), "d") else panic("its front edge is drawn")
+  expect outline.starts_with(front)
+}

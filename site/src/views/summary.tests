@@ -1,5 +1,6 @@
 import test_tabs { css, open_tab }
-import ./helpers { enter, verdict }
+import ../rules/samples
+import ./helpers { enter, open_with, verdict }
 
 with test_tabs
 
@@ -56,4 +57,9 @@ test "a stair that's all under the opening has no least headroom" {
   tab = open_tab("/")
   enter(tab, "Top to bottom", 2500)
   expect tab.texts(css(".amount"))[2] == "Open"
+}
+
+test "a straight stair's figures are round numbers" {
+  tab = open_with(samples.straight())
+  expect tab.texts(css(".amount")) == ["200", "250.0", "1720", "250", "650", "38.7°"]
 }
