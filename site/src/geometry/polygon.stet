@@ -58,13 +58,13 @@ pub fn clip(corners: [Vector], depth: fn(Vector) -> F64) -> List<Vector> {
   kept
 }
 
-// Leaves out the points that repeat another, or lie in line with their neighbors.
+// Leaves out the points that repeat another, or lie straight between their neighbors.
 pub fn tidy(take corners: List<Vector>) -> List<Vector> {
   var at = 0
   while at < corners.size and corners.size > 3 {
     before = corners[(at + corners.size - 1) % corners.size]
     after = corners[(at + 1) % corners.size]
-    if Segment(before, after).offset_of(corners[at]).abs() < hair {
+    if Segment(before, after).distance_to(corners[at]) < hair {
       _ = corners.remove(at)
       at = 0
     } else {

@@ -1,4 +1,5 @@
 import ./design { Design }
+import ./route { Route }
 import ./samples { Choices }
 import ./stair { set_out }
 
@@ -58,5 +59,16 @@ test "a tapered tread reaches under the next by the nosing, all the way across" 
   for step in stair.steps[..13] {
     under = cut_outline(stair, step).map(corner => step.back.offset_of(corner).round_to(2))
     expect under.max() == 30.0 and under.count(depth => depth == 30.0) == 2
+  }
+}
+
+test "a tread that's as sharp as a needle keeps its tip" {
+  route = Route(:left, 0, [29, 17], [:right])
+  var design = Design { route, width: 550, rise_count: 30, inset: 498 }
+  design.timber.nosing = 0
+  stair = set_out(design)
+  for step in stair.steps {
+    board = tread(stair, step).board
+    expect step.outline.all(corner => board.bounds().overshoot(board.place(corner)) < 0.1)
   }
 }
