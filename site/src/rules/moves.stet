@@ -74,6 +74,7 @@ fn slide(route: Route, course: Course, index: Int, distance: Int) -> Route {
   } else {
     offset = route.offset + polygon.round(shift.dot(route.arrival.along()))
     slid = Route(route.arrival, offset, route.lengths(), route.turns)
+    shift = route.arrival.along() * F64(slid.offset - route.offset)
   }
 
   if index == 0 { return slid }

@@ -25,6 +25,11 @@ test "a flight stops once the one above it is used up" {
   expect after(:flight(1), 700.0, 0.0, design: design) == [0, 500, 200, 0]
 }
 
+test "a top flight that can go no further stops stretching the one below" {
+  design = Design { route: Route(:right, -9900, [1150, 1850], [:right]) }
+  expect after(:flight(1), 0.0, -500.0, design: design) == [-10_000, 1250, 1850]
+}
+
 test "a turn follows the pointer, and the other one only slides in line" (choices: Choices) {
   design = choices.design()
   if design.route.flights.any(length => not (200 <= length <= 9000)) { return }
