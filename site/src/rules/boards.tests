@@ -44,6 +44,11 @@ test "each tread fits its board, and no board at another angle is smaller" (choi
     edges = board.bounds()
     expect (corners + step.outline).all(corner => edges.overshoot(board.place(corner)) < 0.1)
 
+    if stair.design.timber.is_grain_along_front {
+      expect board.grain == step.front.direction()
+      continue
+    }
+
     for degrees in 0..90 {
       angle = F64(degrees).to_radians()
       other = board_along(corners, Vector(angle.cos(), angle.sin()))

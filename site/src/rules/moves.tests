@@ -34,9 +34,16 @@ test "a turn follows the pointer, and the other one only slides in line" (choice
   design = choices.design()
   if design.route.flights.any(length => not (200 <= length <= 9000)) { return }
   shift = Vector(37.0, -53.0)
+
+  // The top turn stops where the offset's range ends.
+  along = design.route.arrival.along()
+  offset = F64(design.route.offset) + shift.dot(along)
+  past_range = along * (offset - offset.clamp(-10_000.0, 10_000.0))
+
   for index, turn in Course(design).turns {
     now = Course(Design { ..design, route: moved(design, :turn(index), shift, snaps: false) })
-    expect now.turns[index].inner_corner == turn.inner_corner + shift
+    lost = if index == now.turns.size - 1 { past_range } else { Vector {} }
+    expect now.turns[index].inner_corner == turn.inner_corner + shift - lost
     if now.turns.size == 2 {
       drift = now.turns[1 - index].inner_corner - Course(design).turns[1 - index].inner_corner
       expect drift.dot(now.flights[1].ahead) == 0.0

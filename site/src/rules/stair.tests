@@ -80,7 +80,7 @@ test "the steps cover the flights and turns exactly, and no edges cross" (choice
 
 test "the top step ends at the opening's edge" (choices: Choices) {
   stair = set_out(choices.design())
-  (opening, outward) = (stair.design.house.opening(), choices.arrival.outward())
+  (opening, outward) = (stair.design.house.opening(), stair.design.route.arrival.outward())
   edge = max(opening.low.dot(outward), opening.high.dot(outward))
   back = stair.steps[stair.steps.size - 1].back
   expect back.from.dot(outward).is_near(edge, 0.01) and back.to.dot(outward).is_near(edge, 0.01)
