@@ -58,6 +58,14 @@ pub fn clip(corners: [Vector], depth: fn(Vector) -> F64) -> List<Vector> {
   kept
 }
 
+// A line can cut a polygon that has a notch into several pieces. This keeps just the one that has
+// its first corner. Pieces that only hang together by a hair are apart.
+pub fn clip_first_piece(corners: [Vector], depth: fn(Vector) -> F64) -> List<Vector> {
+  leaves = corners.find_where(corner => depth(corner) < hair) else return corners
+  returns = corners.find_last_where(corner => depth(corner) < hair) else return corners
+  clip(corners[..=leaves] + corners[returns..], depth)
+}
+
 // Leaves out the points that repeat another, or lie straight between their neighbors.
 pub fn tidy(take corners: List<Vector>) -> List<Vector> {
   var at = 0

@@ -13,6 +13,14 @@ expect bounds(square()).overshoot(Vector(-2.0, 15.0)) == 5.0
 expect [round_up(249.999), round_up(250.001), round_up(250.2)] == [250, 250, 251]
 expect [round_down(249.999), round_down(250.001), round_down(249.8)] == [250, 250, 249]
 
+test "a line across a notch leaves two pieces, of which the first can be had alone" {
+  var notched = square()
+  notched.insert(1, Vector(4.0, 4.0))
+  expect area(clip(notched, point => 2.0 - point.y)) == 2.0 + 3.0
+  expect area(clip_first_piece(notched, point => 2.0 - point.y)) == 2.0
+  expect clip_first_piece(notched, point => point.y + 1.0) == notched
+}
+
 test "tidying drops a repeated point and one on a straight side" {
   var corners = square()
   corners.insert(1, Vector(5.0, 0.0))

@@ -4,6 +4,8 @@ import ../geometry/polygon { Bounds }
 import ../geometry/vector { Segment, Vector }
 import ./stair { Stair, Step }
 
+const longest_usual_going = 300.0
+
 // A rectangle on the plan, in whole millimeters, whose length runs along `grain`.
 pub data Board { length: Int, width: Int, grain: Vector, origin: Vector }
 
@@ -27,15 +29,29 @@ fn tread(stair: Stair, step: Step) -> Tread {
 // What's seen of the step, and the strip of it that lies under the next one's nosing. The top step
 // has no such strip, since it stops against the opening's edge.
 fn cut_outline(stair: Stair, step: Step) -> List<Vector> {
-  nosing = F64(stair.design.timber.nosing)
-  if nosing == 0.0 { return step.outline }
+  if stair.design.timber.nosing == 0 { return step.outline }
   above = stair.steps.get(step.number) else return step.outline
-  strip = polygon.clip(above.outline, point => nosing - step.back.offset_of(point))
+  strip = nosing_of(stair, above)
 
   // The strip begins with the edge that the two share, and the rest of it takes that edge's place.
   shared = polygon.sides(step.outline).find(Segment(step.back.to, step.back.from))
     else panic("an outline has its step's back edge")
   step.outline[..=shared] + strip[2..] + step.outline[shared + 1..]
+}
+
+// The strip along a step's front edge, from string to string.
+fn nosing_of(stair: Stair, step: Step) -> List<Vector> {
+  (nosing, front) = (F64(stair.design.timber.nosing), step.front)
+  var strip = polygon.clip_first_piece(step.outline, point => nosing - front.offset_of(point))
+
+  // A very long step may go round a turn and run on beside its front edge's line, or come back
+  // across it. Those parts of it aren't its nosing.
+  if stair.going() > longest_usual_going {
+    strip = polygon.clip(strip, point => nosing + (point - front.from).dot(front.direction()))
+    strip = polygon.clip(strip, point => nosing - (point - front.to).dot(front.direction()))
+  }
+
+  strip
 }
 
 // The smallest rectangle round a polygon has a side along its convex hull, and so in line with two

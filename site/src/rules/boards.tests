@@ -1,7 +1,8 @@
-import ./design { Design }
+import ./design { Design, Timber }
 import ./route { Route }
 import ./samples { Choices }
 import ./stair { set_out }
+import ./survey
 
 fn sizes(design: Design) -> List<(Int, Int)> {
   treads(set_out(design)).map(it => (it.board.length, it.board.width))
@@ -64,6 +65,111 @@ test "a tapered tread reaches under the next by the nosing, all the way across" 
   for step in stair.steps[..13] {
     under = cut_outline(stair, step).map(corner => step.back.offset_of(corner).round_to(2))
     expect under.max() == 30.0 and under.count(depth => depth == 30.0) == 2
+  }
+}
+
+test "a tread doesn't reach across the well, under a step that takes in both turns" {
+  route = Route(:right, 0, [9496, 100, 6524], [:left, :left])
+  stair = set_out(Design { route, width: 1268, rise_count: 17, inset: 241 })
+  (step, cut) = (stair.steps[8], treads(stair)[8])
+
+  // The well begins 2.6 past the back edge, so the strip goes round its corner for a nosing.
+  gain = polygon.area(cut.corners) - polygon.area(step.outline)
+  expect gain.is_near(1268.0 * 30.0 + 30.0 * 27.4, 1.0)
+  expect (cut.board.length, cut.board.width) == (1268 + 30, 1055 + 30)
+}
+
+test "a tread has no tongue along the next flight, under a step that takes in a turn" {
+  // The goings are 2990, so step 2 begins 10 before the turn, and ends 2312 after it.
+  design = Design { route: Route(:right, 0, [3000, 2312], [:right]), rise_count: 3, spread: 0 }
+  expect sizes(design)[0].1 == 850 + 30
+}
+
+test "a strip ends at the string, though the next step's tip comes back within a nosing" {
+  route = Route(:left, 0, [0, 100, 827], [:left, :left])
+  var design = Design { route, width: 603, rise_count: 5, spread: 0 }
+  design.timber.nosing = 43
+  expect treads(set_out(design))[0].marks().map(mark => mark.to_next) == [603, 594, 610, 689]
+}
+
+test "a strip that just reaches a corner of the well has no whisker beyond it" {
+  // Step 7 ends in the middle of the well, which is two nosings wide.
+  route = Route(:left, 0, [1100, 100, 1100], [:left, :left])
+  cut = treads(set_out(Design { route, timber: Timber { nosing: 50 } }))[6]
+  expect cut.marks().map(mark => mark.degrees) == [23.4, 66.6, 90.0, 90.0, 270.0]
+}
+
+test "a tread is what's seen of its step, and a nosing's depth of the next" (choices: Choices) {
+  stair = set_out(choices.design())
+  nosing = F64(stair.design.timber.nosing)
+  for i, cut in treads(stair) {
+    (step, above) = (stair.steps[i], stair.steps.get(i + 1)?.outline else [])
+    for point in points_along(step.back, nosing) {
+      if survey.is_on(step.outline, point) or survey.is_on(above, point) { continue }
+      is_in_strip = survey.is_inside(above, point)
+        and 0.0 < survey.depth_past(step.back, point) < nosing
+        and survey.beyond_ends(step.back, point) < longest_horn(stair)
+        and not is_cut_off(stair, step.back, point)
+      is_timber = survey.is_inside(cut.corners, cut.board.place(point))
+      expect is_timber == (survey.is_inside(step.outline, point) or is_in_strip)
+    }
+  }
+}
+
+// Points on each side of the strip's two long sides, and thickest at its ends.
+fn points_along(edge: Segment, nosing: F64) -> List<Vector> {
+  along = edge.direction()
+  var feet: List<Vector> = [edge.at(0.5)]
+  for past in [-70.5, -20.5, -0.5, 0.5, 10.5, 25.5, 45.5, 70.5, 150.5] {
+    feet.extend([edge.from - along * past, edge.to + along * past])
+  }
+
+  depths = [-0.3, 0.3, nosing - 0.3, nosing + 0.3]
+  feet.flat_map(foot => depths.map(depth => foot - along.to_right() * depth))
+}
+
+// Whether the strip would have to get round a nearby inner corner that's more than a nosing in.
+fn is_cut_off(stair: Stair, back: Segment, point: Vector) -> Bool {
+  survey.beyond_ends(back, point) > 0.0 and stair.course.turns.any(turn => {
+    corner = turn.inner_corner
+    outward = if turn.hand == :right { back.direction() } else { -back.direction() }
+    (point - corner).length() < 300.0
+      and survey.depth_past(back, corner) > F64(stair.design.timber.nosing)
+      and (point - corner).dot(outward) > 0.0
+  })
+}
+
+// How far a strip may follow the string past the end of its step's back edge.
+fn longest_horn(stair: Stair) -> F64 {
+  if stair.going() > 300.0 { F64(stair.design.timber.nosing) } else { 300.0 }
+}
+
+test "all that a tread gains is one strip along its back edge" (choices: Choices) {
+  expect_one_strip(choices.design())
+}
+
+test "a tread gains one strip in a tight half turn, where the next step curls back" {
+  (top_flight, width, rise_count, inset, spread, nosing) =
+    each((2956, 950, 10, 412, 5, 60), (2246, 733, 17, 456, 4, 53))
+  route = Route(:left, 0, [0, 100, top_flight], [:left, :left])
+  expect_one_strip(Design { route, width, rise_count, inset, spread, timber: Timber { nosing } })
+}
+
+fn expect_one_strip(design: Design) {
+  stair = set_out(design)
+  nosing = F64(stair.design.timber.nosing)
+  for step in stair.steps {
+    for corner in cut_outline(stair, step) {
+      if step.outline.has(corner) { continue }
+      expect -polygon.hair < survey.depth_past(step.back, corner) < nosing + polygon.hair
+      expect survey.beyond_ends(step.back, corner) < longest_horn(stair) + polygon.hair
+    }
+
+    // A strip that came in two pieces would be joined by sides that lie on one another.
+    corners = tread(stair, step).corners
+    for side in survey.sides(corners) {
+      expect corners.count(corner => survey.distance(side, corner) < 1e-6) == 2
+    }
   }
 }
 
