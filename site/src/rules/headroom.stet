@@ -1,9 +1,12 @@
 // Headroom is measured plumb, from the pitch line up to the ceiling. The pitch line joins the
 // steps' front edges, so over each step it climbs by the next rise. Every part of a step's width
 // counts, since people don't all keep to the walking line.
-import ../geometry/polygon { Bounds }
+import ../geometry/polygon
 import ../geometry/vector { Segment, Vector }
 import ./stair { Stair, Step }
+
+// What's less than this far past the opening's edge only grazes it.
+const graze = 0.001
 
 // The part of a step that has ceiling over it, in fractions of the way from its front to its back.
 pub data Cover { from: F64, to: F64 }
@@ -12,14 +15,22 @@ pub data Cover { from: F64, to: F64 }
 pub data Pinch { station: F64, pitch_height: Int, headroom: Int }
 
 // It's none if all of the step is under the opening.
-pub fn cover(step: Step, opening: Bounds) -> Cover? {
+pub fn cover(stair: Stair, step: Step) -> Cover? {
+  opening = stair.design.house.opening()
   var fractions = List<F64>()
   for edge in polygon.sides(opening.corners()) {
-    beyond = polygon.clip(step.outline, point => edge.offset_of(point) - polygon.hair / 10.0)
+    beyond = polygon.clip(step.outline, point => edge.offset_of(point) - graze)
     fractions.extend(beyond.map(corner => progress(step, corner)))
   }
 
-  Cover { from: try fractions.min(), to: try fractions.max() }
+  (from, to) = (try fractions.min(), try fractions.max())
+  Cover { from, to: if is_sprawling(stair, step) { 1.0 } else { to } }
+}
+
+// A tapered step that's long enough to take in a whole turn has no even slope between its edges,
+// so any ceiling over it counts as reaching its back.
+fn is_sprawling(stair: Stair, step: Step) -> Bool {
+  stair.going() > stair.course.arc() and step.is_tapered()
 }
 
 // How far a point is from a step's front to its back. Where the two meet, it's the back.
@@ -46,7 +57,7 @@ pub fn pinch(stair: Stair, step: Step) -> Pinch? {
 
 fn pinch_over(stair: Stair, step: Step) -> Pinch? {
   house = stair.design.house
-  covered = try cover(step, house.opening())
+  covered = try cover(stair, step)
   pitch_height = step.level + polygon.round_up(F64(stair.rises[step.number]) * covered.to)
   Pinch {
     station: step.station_at(covered.to),

@@ -2,6 +2,7 @@ import ./design { Design }
 import ./route { Route }
 import ./samples { Choices }
 import ./stair { set_out }
+import ./survey
 
 fn headrooms(design: Design) -> List<Int?> {
   stair = set_out(design)
@@ -59,4 +60,55 @@ test "a winder is measured at its wide end, where the walking line is already in
   // The last of the ceiling is over (100, 0), which is 379.4 past the kite's front and 242.8 short
   // of its back. So the pitch line is at 1391 + 696 × 0.6098, and the ceiling is at 2543.
   expect headrooms(design)[1..] == [727, none]
+}
+
+test "each step has the headroom that a survey finds, or is open in both" (choices: Choices) {
+  stair = set_out(choices.design())
+  for step in stair.steps {
+    (found, surveyed) = (pinch(stair, step), survey.headroom(stair, step))
+    expect (found is none) == (surveyed is none)
+    if found is some(place) and surveyed is some(exact) {
+      expect exact - 1.0 <= F64(place.headroom) <= exact + 2.0 * polygon.hair
+    }
+  }
+}
+
+test "an opening that's cut exactly to the stair leaves its steps open" (seed: Int) {
+  var design = samples.lifelike(seed)
+  footprint = polygon.bounds(set_out(design).steps.flat_map(step => step.outline))
+  moved_by = footprint.low - design.house.opening().low
+  design.route.offset -= polygon.round(moved_by.dot(design.route.arrival.along()))
+  design.house.opening_x = polygon.round(footprint.extent().x)
+  design.house.opening_y = polygon.round(footprint.extent().y)
+
+  // A half turn's foot may reach past the edge that it arrives at, where no opening can follow it.
+  stair = set_out(design)
+  top = stair.steps[stair.steps.size - 1].back
+  for step in stair.steps {
+    is_past_top = step.outline.any(corner => survey.depth_past(top, corner) > 0.001)
+    expect (cover(stair, step) is none) == not is_past_top
+  }
+}
+
+test "nobody on the walking line has less headroom than their step is given" (choices: Choices) {
+  stair = set_out(choices.design())
+  house = stair.design.house
+  for step in stair.steps {
+    given = pinch(stair, step)?.headroom
+    for percent in 1..100 {
+      fraction = F64(percent) / 100.0
+      place = stair.course.walking_point(step.station_at(fraction))
+      if not survey.has_ceiling(house, place) { continue }
+      clear = F64(house.ceiling() - step.level) - F64(stair.rises[step.number]) * fraction
+      expect given is some(height) and F64(height) <= clear + polygon.hair
+    }
+  }
+}
+
+test "a step that runs on far past a turn is measured at its back" {
+  design = Design { route: Route(:right, 0, [0, 3000], [:right]), rise_count: 3 }
+
+  // The opening's edge is 667.6 + 300 into a going of 1833.8. So someone on the walking line has
+  // only 1126, where the distances to the step's edges would promise 1156.
+  expect headrooms(design) == [2543 - 927 - 928, none]
 }

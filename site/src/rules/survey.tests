@@ -1,6 +1,10 @@
-// Slow and plain ways to measure a stair, for tests to compare the page's figures with. They use
-// only a vector's arithmetic, so that a slip in the page's geometry isn't made here too.
+// Slow and plain ways to measure a stair, for tests to compare the page's figures with. They take
+// the steps and the walking line as they're set out, but share none of the page's code for
+// measuring.
+import math { pi }
 import ../geometry/vector { Segment, Vector }
+import ./design { House }
+import ./stair { Stair, Step }
 
 // How far a point is past an edge's line, as one climbs.
 pub fn depth_past(edge: Segment, point: Vector) -> F64 {
@@ -37,4 +41,57 @@ pub fn is_inside(outline: [Vector], point: Vector) -> Bool {
 
 pub fn is_on(outline: [Vector], point: Vector) -> Bool {
   sides(outline).any(side => distance(side, point) < 0.05)
+}
+
+// A point that's within a micrometer of the opening's edge is under the opening.
+pub fn has_ceiling(house: House, point: Vector) -> Bool {
+  (x, y) = (point.x - F64(house.opening_left), point.y - F64(house.opening_top))
+  x < -0.001 or y < -0.001 or x > F64(house.opening_x) + 0.001 or y > F64(house.opening_y) + 0.001
+}
+
+// The corners that have ceiling over them, and the places where the sides come out from under it.
+fn covered_places(house: House, outline: [Vector]) -> List<Vector> {
+  var places = List<Vector>()
+  for side in sides(outline) + sides(outline.reversed()) {
+    if not has_ceiling(house, side.from) { continue }
+    places.push(side.from)
+    if has_ceiling(house, side.to) { continue }
+
+    var covered = side.from, open = side.to
+    for _ in 0..50 {
+      middle = (covered + open) / 2.0
+      if has_ceiling(house, middle) { covered = middle } else { open = middle }
+    }
+
+    places.push(covered)
+  }
+
+  places
+}
+
+// The most of a rise that the pitch line has climbed, anywhere under the ceiling between two edges.
+fn most_climbed(house: House, front: Segment, back: Segment, outline: [Vector]) -> F64? {
+  fractions = covered_places(house, outline).map(place => {
+    (done, to_go) = (depth_past(front, place).abs(), depth_past(back, place).abs())
+    if done + to_go < 0.01 { 1.0 } else { done / (done + to_go) }
+  })
+
+  fractions.max()
+}
+
+// A step's headroom as README.md defines it, before any rounding.
+pub fn headroom(stair: Stair, step: Step) -> F64? {
+  house = stair.design.house
+  ceiling = F64(house.floor_height - house.floor_thickness)
+  if most_climbed(house, step.front, step.back, step.outline) is some(fraction) {
+    rise = (stair.steps.get(step.number)?.level else house.floor_height) - step.level
+    is_sprawling = step.is_tapered() and stair.going() > stair.course.inset * pi / 2.0
+    return ceiling - F64(step.level) - F64(rise) * if is_sprawling { 1.0 } else { fraction }
+  }
+
+  if step.number > 1 { return none }
+  pace = stair.course.flights[0].ahead * F64(step.going) / 1000.0
+  (start, foot) = (Segment(step.front.from - pace, step.front.to - pace), step.front)
+  fraction = try most_climbed(house, start, foot, [start.from, start.to, foot.to, foot.from])
+  ceiling - F64(step.level) * fraction
 }

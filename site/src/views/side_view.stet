@@ -143,7 +143,7 @@ view Floors(stair: Stair, frame: Frame) {
 fn ceiling_spans(stair: Stair) -> List<(F64, F64)> {
   var spans = List<(F64, F64)>()
   for step in [headroom.approach(stair)] + stair.steps {
-    cover = headroom.cover(step, stair.design.house.opening()) else continue
+    cover = headroom.cover(stair, step) else continue
     var from = step.station_at(cover.from)
     if step.number == 0 and from < step.station + 1.0 { from = min(from, -floor_shown) }
     if spans.last() is some((start, end)) and from < end + 1.0 {
