@@ -1,6 +1,7 @@
 import ./design { Design }
-import ./samples
+import ./samples { Choices }
 import ./stair { set_out }
+import ./survey
 
 fn faults(design: Design) -> List<Fault> { inspect(set_out(design)).faults }
 
@@ -43,3 +44,35 @@ test "an opening that's outside the room was measured wrongly" {
 }
 
 expect faults(samples.three_winders()).has(:steps(:narrow, [1, 2, 3]))
+
+test "the steps that are named are those that a survey finds fault with" (choices: Choices) {
+  design = choices.design()
+  (stair, house, limits) = (set_out(design), design.house, design.limits)
+  report = inspect(stair)
+  for step in stair.steps {
+    clear = survey.headroom(stair, step) else F64.infinity()
+    expect_named(report, :low, step, F64(limits.headroom) - clear)
+    expect_named(report, :narrow, step, F64(limits.inner_end) - survey.inner_end(step))
+
+    depths = step.outline.map(
+      corner => max(
+        max(-corner.x, corner.x - F64(house.room_x)),
+        max(-corner.y, corner.y - F64(house.room_y)),
+      )
+    )
+    expect_named(report, :in_wall, step, depths.max() else panic("a step has corners"))
+  }
+}
+
+// The page overlooks a hundredth of a millimeter, and right at that, either answer will do.
+fn expect_named(report: Report, flaw: Flaw, step: Step, short_by: F64) {
+  if short_by.is_near(0.01, 0.001) { return }
+  expect report.names(flaw, step.number) == (short_by > 0.01)
+}
+
+test "the floor at the foot reaches from the walking line's start to a wall" (seed: Int) {
+  design = samples.lifelike(seed)
+  stair = set_out(design)
+  beyond_foot = stair.course.length + F64(inspect(stair).floor_at_foot)
+  expect design.house.room().overshoot(survey.walked_down(design, beyond_foot)).is_near(0.0, 0.01)
+}

@@ -1,4 +1,5 @@
 import ./samples { Choices, is_at }
+import ./survey
 
 test "a straight stair has square steps" {
   stair = set_out(samples.straight())
@@ -98,4 +99,34 @@ test "an inner end is the least distance between any points of the two edges" (c
   // The points that were tried may miss the closest by half their spacing.
   missed_by = (step.front.length() + step.back.length()) / 200.0
   expect least - missed_by - 1.0 <= F64(step.inner_end()) <= least + polygon.hair
+}
+
+test "someone who walks down a going at a time lands on each edge" (choices: Choices) {
+  design = choices.design()
+  stair = set_out(design)
+  for paces, step in stair.steps.reversed() {
+    (from, to) = (stair.going() * F64(paces), stair.going() * F64(paces + 1))
+    expect survey.distance(step.back, survey.walked_down(design, from)) < 0.001
+    expect survey.distance(step.front, survey.walked_down(design, to)) < 0.001
+
+    midway = survey.walked_down(design, (from + to) / 2.0)
+    expect survey.is_inside(step.outline, midway)
+    expect (stair.course.walking_point(step.station_at(0.5)) - midway).length() < 0.001
+  }
+}
+
+test "every inner end is what a survey finds, rounded down" (choices: Choices) {
+  for step in set_out(choices.design()).steps {
+    expect F64(step.inner_end()) <= survey.inner_end(step) + 0.0101
+    expect F64(step.inner_end()) > survey.inner_end(step) + 0.0099 - 1.0
+  }
+}
+
+test "Auto fans the fewest steps that meet the limit, or that come closest" (choices: Choices) {
+  design = Design { ..choices.design(), spread: none }
+  stairs = List.filled_by(7, spread => set_out(Design { ..design, spread }))
+  ends = stairs.map(stair => stair.narrowest_step().inner_end())
+  wanted = min(design.limits.inner_end, ends.max() else panic("there are seven"))
+  fewest = ends.find_where(end => end >= wanted) else panic("the deepest is among them")
+  expect set_out(design).steps == stairs[fewest].steps
 }

@@ -3,7 +3,8 @@
 // measuring.
 import math { pi }
 import ../geometry/vector { Segment, Vector }
-import ./design { House }
+import ./design { Design, House }
+import ./route { Hand }
 import ./stair { Stair, Step }
 
 // How far a point is past an edge's line, as one climbs.
@@ -94,4 +95,61 @@ pub fn headroom(stair: Stair, step: Step) -> F64? {
   (start, foot) = (Segment(step.front.from - pace, step.front.to - pace), step.front)
   fraction = try most_climbed(house, start, foot, [start.from, start.to, foot.to, foot.from])
   ceiling - F64(step.level) * fraction
+}
+
+// The distance from a point of the front edge to the back one falls and then rises, so its least
+// can be closed in on.
+pub fn inner_end(step: Step) -> F64 {
+  var left = step.front.from, right = step.front.to
+  for _ in 0..60 {
+    third = (right - left) / 3.0
+    if distance(step.back, left + third) < distance(step.back, right - third) {
+      right -= third
+    } else {
+      left += third
+    }
+  }
+
+  distance(step.back, left)
+}
+
+// Where someone is who has walked this far down from the upper floor, by the design's figures
+// alone.
+pub fn walked_down(design: Design, length: F64) -> Vector {
+  (route, half) = (design.route, F64(design.width) / 2.0)
+  turns_one_way = Set.of(route.turns).size == 1
+  radius = if turns_one_way and design.inset is some(inset) { F64(inset) } else { half }
+  (top, facing) = top_of(design)
+  var at = top, down = facing, to_go = length
+  if turns_one_way { at += toward_turn(route.turns[0], down) * (half - radius) }
+
+  for index, hand in reverse route.turns {
+    run = F64(route.flights[index + 1])
+    if to_go <= run { break }
+    inward = toward_turn(hand, down)
+    angle = min((to_go - run) / radius, pi / 2.0)
+    at += down * (run + radius * angle.sin()) + inward * radius * (1.0 - angle.cos())
+    to_go -= run + radius * angle
+    down = inward
+  }
+
+  at + down * to_go
+}
+
+// A turn that's to the right on the way up is to the left on the way down.
+fn toward_turn(hand: Hand, down: Vector) -> Vector {
+  if hand == :right { Vector(down.y, -down.x) } else { Vector(-down.y, down.x) }
+}
+
+// The middle of the stair's top end, and the way down from it.
+fn top_of(design: Design) -> (Vector, Vector) {
+  house = design.house
+  (x, y) = (F64(house.opening_left), F64(house.opening_top))
+  along = F64(design.route.offset) + F64(design.width) / 2.0
+  match design.route.arrival {
+    :top => (Vector(x + along, y), Vector(0.0, 1.0))
+    :right => (Vector(x + F64(house.opening_x), y + along), Vector(-1.0, 0.0))
+    :bottom => (Vector(x + along, y + F64(house.opening_y)), Vector(0.0, -1.0))
+    :left => (Vector(x, y + along), Vector(1.0, 0.0))
+  }
 }
