@@ -40,7 +40,6 @@ test "the grain can be kept along the front edge, at some cost in timber" {
 test "each tread fits its board, and no board at another angle is smaller" (choices: Choices) {
   stair = set_out(choices.design())
   for step in stair.steps {
-    if not step.is_tapered() and step.number > 1 { continue }
     (board, corners) = (tread(stair, step).board, cut_outline(stair, step))
     edges = board.bounds()
     expect (corners + step.outline).all(corner => edges.overshoot(board.place(corner)) < 0.1)
@@ -182,4 +181,33 @@ test "a tread that's as sharp as a needle keeps its tip" {
     board = tread(stair, step).board
     expect step.outline.all(corner => board.bounds().overshoot(board.place(corner)) < 0.1)
   }
+}
+
+test "a tread's marks lead round it as it lies on the plan, and span its board" (choices: Choices) {
+  stair = set_out(choices.design())
+  for i, cut in treads(stair) {
+    (on_plan, marks) = (survey.sides(polygon.tidy(cut_outline(stair, stair.steps[i]))), cut.marks())
+    marked = survey.sides(marks.map(mark => Vector(F64(mark.along), F64(mark.up))))
+    expect cut.number == i + 1 and marks.size == on_plan.size
+
+    // Someone who faces along the grain has the board's far edge on their left.
+    (along, up) = (cut.board.grain, -cut.board.grain.to_right())
+    for k, side in on_plan {
+      run = marked[k].to - marked[k].from
+      expect (along * run.x + up * run.y - (side.to - side.from)).length() < 1.42
+      expect F64(marks[k].to_next).is_near(side.length(), 0.501)
+    }
+
+    expect marks
+      .sum(mark => mark.degrees)
+      .is_near(180.0 * F64(marks.size - 2), 0.051 * F64(marks.size))
+    expect_span(marks.map(mark => mark.along), cut.board.length)
+    expect_span(marks.map(mark => mark.up), cut.board.width)
+  }
+}
+
+// A board is rounded up, and a mark to the nearest millimeter.
+fn expect_span(marks: [Int], size: Int) {
+  expect marks.min() == 0
+  expect marks.max() == size or marks.max() == size - 1
 }

@@ -1,6 +1,7 @@
 // Things that the page's tests often do.
 import json
 import test_tabs { BrowserTab, css, open_tab, role }
+import ../geometry/vector { Vector }
 import ../rules/design { Design }
 
 pub fn open_with(design: Design) -> BrowserTab {
@@ -16,3 +17,9 @@ pub fn enter(tab: BrowserTab, field: Str, number: Int) {
 
 pub fn verdict(tab: BrowserTab) -> List<Text> { tab.texts(css(".verdict strong")) }
 pub fn flights(tab: BrowserTab) -> List<Text> { tab.texts(css("#plan .dimension")) }
+
+// The points of an SVG path that's made of straight lines.
+pub fn points_of(path: Str) -> List<Vector> {
+  numbers = path.split(' ').list().filter_map(word => word.to_float())
+  List.filled_by(numbers.size / 2, i => Vector(numbers[2 * i], numbers[2 * i + 1]))
+}

@@ -1,0 +1,60 @@
+import test_tabs
+import ../geometry/polygon
+import ../rules/samples { Choices, is_at }
+import ../rules/stair { set_out }
+import ./helpers { open_with, points_of }
+
+fn drawn_in(file: Str, color: Str) -> List<Vector> {
+  line = file.lines().first_where(it => it.contains("stroke=\"{color}\""))
+    else panic("nothing is drawn in {color}")
+  points_of(line.split('"').list()[1])
+}
+
+test "a winder's template is top side up, whichever way the stair turns" with test_tabs {
+  // Its front edge is at the bottom. The wide end is on the left if the turn is to the right.
+  var design = samples.three_winders()
+  design.timber.nosing = 0
+  design.route.turns[0] = each(:right, :left)
+  wide_end = if design.route.turns[0] == :right { 0.0 } else { 900.0 }
+
+  tab = open_with(design)
+  tab.click("Full-size template of step 1")
+  file = tab.downloads()[0].text()
+  corners = drawn_in(file, "black")
+  expect corners.size == 3 and file.contains("<title>Step 1</title>")
+  for (x, y) in [(0.0, 520.0), (900.0, 520.0), (wide_end, 520.0 - 519.6)] {
+    expect corners.any(corner => is_at(corner, x, y))
+  }
+}
+
+test "every template has its tread and its board, at full size" (choices: Choices) {
+  for tread in boards.treads(set_out(choices.design())) {
+    (file, length, width) = (svg(tread), tread.board.length + 20, tread.board.width + 20)
+    expect file.contains("width=\"{length}mm\" height=\"{width}mm\"")
+    expect file.contains("viewBox=\"-10 -10 {length} {width}\"") and not file.contains("transform")
+    expect drawn_in(file, "silver") == tread.board.bounds().corners()
+
+    drawn = drawn_in(file, "black")
+    expect drawn.size == tread.corners.size
+    for i, corner in drawn { expect (corner - tread.corners[i]).length() < 0.01 }
+  }
+}
+
+test "a template can be laid on its step in the plan, without turning it over" (choices: Choices) {
+  var design = choices.design()
+  design.timber.nosing = 0
+  stair = set_out(design)
+  for i, tread in boards.treads(stair) {
+    (on_plan, drawn) = (polygon.tidy(stair.steps[i].outline), drawn_in(svg(tread), "black"))
+    expect drawn.size == on_plan.size
+
+    // Each is seen from its first corner, looking toward the same far one.
+    far = on_plan.find_where(corner => (corner - on_plan[0]).length() > 270.0)
+      else panic("a step is at least 550 wide")
+    for k, corner in drawn {
+      seen = (corner - drawn[0]).seen_along((drawn[far] - drawn[0]).unit())
+      planned = (on_plan[k] - on_plan[0]).seen_along((on_plan[far] - on_plan[0]).unit())
+      expect (seen - planned).length() < 0.02 + planned.length() / 10_000.0
+    }
+  }
+}
