@@ -50,6 +50,7 @@ pub fn stations(length: Size, steps: Size) -> List<Micrometers> {
   require steps > 0
   claim result.size == steps + 1
   claim every i in 0..steps { result[i + 1] - result[i] == length / steps }
+  claim every i, station in result { station == length - (steps - i) * (length / steps) }
   claim 0 <= result[0] < steps and result[steps] == length
 
   going = length / steps

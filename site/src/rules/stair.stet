@@ -1,7 +1,7 @@
 // Sets a design out as steps.
 import ../geometry/polygon
 import ../geometry/vector { Segment, Vector }
-import ./course { Course }
+import ./course { Course, walking_line }
 import ./design { Design, widest_spread }
 import ./fan
 import ./spacing { Micrometers }
@@ -26,29 +26,46 @@ pub data Step {
   outline: List<Vector>,
 }
 
-// The last rise is to the upper floor, so there's one more rise than there are steps.
-pub data Stair { design: Design, course: Course, rises: List<Int>, steps: List<Step>, spread: Int }
+// The last rise is to the upper floor, so there's one more rise than there are steps. Only this
+// file can make or change a Stair, so its claims hold of each one that's drawn or offered.
+pub type Stair {
+  pub readonly design: Design,
+  pub readonly course: Course,
+  pub readonly rises: List<Int>,
+  pub readonly steps: List<Step>,
+  pub readonly spread: Int,
+}
+  claim @rises.size == @design.rise_count and @steps.size == @design.rise_count - 1
+  claim @rises.sum() == @design.house.floor_height
+  claim every one in @rises {
+    every other in @rises { one - other <= 1 }
+  }
+  claim every i, step in @steps {
+    step.number == i + 1 and step.rise == @rises[i] and step.level == @rises[..i + 1].sum()
+  }
+  // Each going is an equal share of the walking line, rounded down to a micrometer.
+  claim every step in @steps { step.going == @course.micrometers() / @steps.size }
+  // Each step begins as many goings from the line's top end as there are steps still to climb.
+  claim every i, step in @steps {
+    identical(step.station, F64(@course.micrometers() - (@steps.size - i) * step.going) / 1000.0)
+  }
+  // One step ends where the next begins.
+  claim every i in 1..@steps.size { identical(@steps[i - 1].back, @steps[i].front) }
+  // Nobody meets a rise of nothing, or a step with no depth to stand on.
+  claim every rise in @rises { 0 < rise <= @design.house.floor_height }
+  claim every step in @steps { step.going >= 10_000 }
 
 pub fn set_out(design: Design) -> Stair {
   claim result.design == design
-  claim result.rises.size == design.rise_count and result.steps.size == design.rise_count - 1
-  claim result.rises.sum() == design.house.floor_height
-  claim every one in result.rises {
-    every other in result.rises { one - other <= 1 }
-  }
 
-  claim every i, step in result.steps {
-    step.number == i + 1
-      and step.rise == result.rises[i]
-      and step.level == result.rises[..i + 1].sum()
-  }
-
-  claim every step in result.steps { step.going == result.steps[0].going }
+  // The goings use up the line that the design describes, to a thirtieth of a millimeter.
+  claim (F64(result.steps.size * result.steps[0].going) / 1000.0 - walking_line(design)).abs()
+    <= 0.03
 
   course = Course(design)
   rises = spacing.rises(design.house.floor_height, design.rise_count)
   levels = spacing.levels(rises)
-  marks = spacing.stations(polygon.round(course.length * 1000.0), design.rise_count - 1)
+  marks = spacing.stations(course.micrometers(), design.rise_count - 1)
   stations = marks.map(mark => F64(mark) / 1000.0)
   spread = design.spread else least_spread(course, stations, design.limits.inner_end)
   edges = fan.front_edges(course, stations, spread)
@@ -63,7 +80,22 @@ pub fn set_out(design: Design) -> Stair {
     outline: fan.outline(course, edges[i], edges[i + 1]),
   })
 
+  proof little_is_left(
+    steps.size * steps[0].going,
+    course.micrometers(),
+    course.length,
+    walking_line(design),
+  )
   Stair { design, course, rises, steps, spread }
+}
+
+// Adds up what's lost in measuring the line, rounding it and dividing it.
+proof fn little_is_left(used: Int, rounded: Int, measured: F64, line: F64) {
+  require 300.0 <= measured <= 33_000.0, (measured - line).abs() <= 0.0001
+  require 0.0 <= line <= 34_000.0
+  require 299_999 <= rounded <= 33_000_001, (F64(rounded) / 1000.0 - measured).abs() <= 0.001
+  require rounded - 28 <= used <= rounded
+  claim (F64(used) / 1000.0 - line).abs() <= 0.03
 }
 
 // Square steps are the easiest to make, so this tapers no more of them than the limit calls for.
