@@ -32,6 +32,12 @@ pub fn inspect(stair: Stair) -> Report {
   claim result.readings.size == stair.steps.size
   claim every i, reading in result.readings { reading.number == stair.steps[i].number }
 
+  // Each reading has its own step's figures.
+  claim every i, step in stair.steps {
+    result.readings[i].headroom == headroom.pinch(stair, step)?.headroom
+      and result.readings[i].inner_end == polygon.round_down(step.front.gap_to(step.back))
+  }
+
   // No step that's short of headroom, or too narrow, goes unnamed.
   claim every reading in result.readings {
     if reading.headroom is some(height) and height < limits.headroom {
@@ -50,6 +56,16 @@ pub fn inspect(stair: Stair) -> Report {
         any reading in result.readings { reading.number == number and reading.has(flaw, limits) }
       }
     }
+  }
+
+  // A stair that's said to fit has no rise, going, headroom or inner end past the builder's limits.
+  claim if result.fits() {
+    (every rise in stair.rises { rise <= limits.rise })
+      and (every step in stair.steps { step.going >= limits.going * 1000 })
+      and every reading in result.readings {
+        (reading.headroom else limits.headroom) >= limits.headroom
+          and reading.inner_end >= limits.inner_end
+      }
   }
 
   readings = stair.steps.map(step => measure(stair, step))
@@ -108,7 +124,7 @@ fn stair_faults(stair: Stair, floor_at_foot: Int) -> List<Fault> {
   (house, limits) = (stair.design.house, stair.design.limits)
   var faults = List<Fault>()
   if stair.highest_rise() > limits.rise { faults.push(:rise_too_high) }
-  if stair.going() < F64(limits.going) { faults.push(:going_too_short) }
+  if stair.steps[0].going < limits.going * 1000 { faults.push(:going_too_short) }
   if floor_at_foot < limits.floor_at_foot { faults.push(:foot_too_near_wall) }
   if house.room().overshoot(house.opening().high) > 0.0 { faults.push(:opening_outside_room) }
   faults
@@ -130,6 +146,11 @@ pub fn Report.names_step(self, number: Int) -> Bool { Flaw.all.any(flaw => @name
 
 // The step that has the least headroom, if any of them is under the ceiling.
 pub fn Report.lowest(self) -> Reading? {
+  claim if result is some(lowest) { @readings.has(lowest) and lowest.headroom is not none }
+  claim every reading in @readings {
+    if reading.headroom is some(height) { result?.headroom is some(least) and least <= height }
+  }
+
   @readings
     .filter(reading => reading.headroom is not none)
     .min_by(reading => reading.headroom else 0)

@@ -139,5 +139,7 @@ pub fn Stair.pace(self) -> Int { polygon.round(2.0 * @mean_rise() + @going()) }
 pub fn Stair.pitch_degrees(self) -> F64 { @mean_rise().atan2(@going()).to_degrees() }
 
 pub fn Stair.narrowest_step(self) -> read Step {
+  claim every step in @steps { result.inner_end() <= step.inner_end() }
+
   @steps.min_by(step => step.inner_end()) else panic("a stair has steps")
 }
