@@ -48,8 +48,16 @@ pub fn area(corners: [Vector]) -> F64 {
 
 // The part of a polygon where `depth`, a signed distance from some line, isn't negative.
 pub fn clip(corners: [Vector], depth: fn(Vector) -> F64) -> List<Vector> {
+  claim result.is_empty() == not any corner in corners { depth(corner) >= 0.0 }
+
   var kept = List<Vector>()
-  for side in sides(corners) {
+  for done, side in sides(corners) {
+    invariant if kept.is_empty() {
+      every corner in corners[..done] { not (depth(corner) >= 0.0) }
+    } else {
+      any corner in corners { depth(corner) >= 0.0 }
+    }
+
     (start, end) = (depth(side.from), depth(side.to))
     if start >= 0.0 { kept.push(side.from) }
     if (start >= 0.0) != (end >= 0.0) { kept.push(side.at(start / (start - end))) }

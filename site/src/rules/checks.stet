@@ -38,6 +38,16 @@ pub fn inspect(stair: Stair) -> Report {
       and result.readings[i].inner_end == polygon.round_down(step.front.gap_to(step.back))
   }
 
+  // No step that has ceiling over a corner is passed off as open, and none above the first is given
+  // a headroom if it's all under the opening.
+  claim every i, step in stair.steps {
+    if headroom.is_open(stair.design.house, step) {
+      i == 0 or result.readings[i].headroom is none
+    } else {
+      result.readings[i].headroom is not none
+    }
+  }
+
   // No step that's short of headroom, or too narrow, goes unnamed.
   claim every reading in result.readings {
     if reading.headroom is some(height) and height < limits.headroom {

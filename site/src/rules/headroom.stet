@@ -1,8 +1,10 @@
 // Headroom is measured plumb, from the pitch line up to the ceiling. The pitch line joins the
 // steps' front edges, so over each step it climbs by the next rise. Every part of a step's width
 // counts, since people don't all keep to the walking line.
-import ../geometry/polygon
+import ../geometry/polygon { Bounds }
 import ../geometry/vector { Segment, Vector }
+import ./design { House }
+import ./route { Edge }
 import ./stair { Stair, Step }
 
 // What's less than this far past the opening's edge only grazes it.
@@ -14,17 +16,41 @@ pub data Cover { from: F64, to: F64 }
 // The place on a step that has the least headroom.
 pub data Pinch { station: F64, pitch_height: Int, headroom: Int }
 
+// None of the step's corners is a micrometer or more outside the opening.
+pub spec fn is_open(house: House, step: Step) -> Bool {
+  (left, top) = (F64(house.opening_left), F64(house.opening_top))
+  (right, bottom) = (left + F64(house.opening_x), top + F64(house.opening_y))
+  not any corner in step.outline {
+    left - corner.x >= 0.001
+      or corner.x - right >= 0.001
+      or top - corner.y >= 0.001
+      or corner.y - bottom >= 0.001
+  }
+}
+
 // It's none if all of the step is under the opening.
 pub fn cover(stair: Stair, step: Step) -> Cover? {
+  claim (result is none) == is_open(stair.design.house, step)
+
+  prove every length: F64 { (length - graze >= 0.0) == (length >= 0.001) }
   opening = stair.design.house.opening()
   var fractions = List<F64>()
-  for edge in polygon.sides(opening.corners()) {
-    beyond = polygon.clip(step.outline, point => edge.offset_of(point) - graze)
+  for edge in Edge.all {
+    beyond = polygon.clip(step.outline, point => past(opening, edge, point) - graze)
     fractions.extend(beyond.map(corner => progress(step, corner)))
   }
 
   (from, to) = (try fractions.min(), try fractions.max())
   Cover { from, to: if is_sprawling(stair, step) { 1.0 } else { to } }
+}
+
+fn past(opening: Bounds, edge: Edge, point: Vector) -> F64 {
+  match edge {
+    :top => opening.low.y - point.y
+    :right => point.x - opening.high.x
+    :bottom => point.y - opening.high.y
+    :left => opening.low.x - point.x
+  }
 }
 
 // A tapered step that's long enough to take in a whole turn has no even slope between its edges,
@@ -51,6 +77,21 @@ pub fn approach(stair: Stair) -> Step {
 
 // It's none if there's no ceiling to meet. The first step also answers for the stride up to it.
 pub fn pinch(stair: Stair, step: Step) -> Pinch? {
+  spec house = stair.design.house
+  claim (result is none)
+    == (is_open(house, step) and (step.number != 1 or is_open(house, approach(stair))))
+
+  // It's from the pitch line at the far end of the cover, up to the underside of the upper floor.
+  claim if result is some(place)
+      and cover(stair, step) is some(covered)
+      and 0 <= step.number < stair.rises.size {
+    place.headroom
+      == house.floor_height
+        - house.floor_thickness
+        - step.level
+        - polygon.round_up(F64(stair.rises[step.number]) * covered.to)
+  }
+
   own = pinch_over(stair, step)
   if own is none and step.number == 1 { pinch_over(stair, approach(stair)) } else { own }
 }
