@@ -38,13 +38,15 @@ pub fn inspect(stair: Stair) -> Report {
       and result.readings[i].inner_end == polygon.round_down(step.front.gap_to(step.back))
   }
 
-  // No step that has ceiling over a corner is passed off as open, and none above the first is given
-  // a headroom if it's all under the opening.
+  // A step that has ceiling over a corner is given no more headroom than there is over its tread,
+  // and no less than over the next. Any other is open, unless it's the first.
   claim every i, step in stair.steps {
     if headroom.is_open(stair.design.house, step) {
       i == 0 or result.readings[i].headroom is none
     } else {
-      result.readings[i].headroom is not none
+      over_tread = stair.design.house.floor_height - stair.design.house.floor_thickness - step.level
+      result.readings[i].headroom is some(height)
+        and over_tread - stair.rises[i + 1] <= height <= over_tread
     }
   }
 

@@ -31,6 +31,7 @@ pub spec fn is_open(house: House, step: Step) -> Bool {
 // It's none if all of the step is under the opening.
 pub fn cover(stair: Stair, step: Step) -> Cover? {
   claim (result is none) == is_open(stair.design.house, step)
+  claim if result is some(covered) { 0.0 <= covered.to <= 1.0 }
 
   prove every length: F64 { (length - graze >= 0.0) == (length >= 0.001) }
   opening = stair.design.house.opening()
@@ -61,8 +62,11 @@ fn is_sprawling(stair: Stair, step: Step) -> Bool {
 
 // How far a point is from a step's front to its back. Where the two meet, it's the back.
 fn progress(step: Step, point: Vector) -> F64 {
+  claim 0.0 <= result <= 1.0
+
   (behind, before) = (step.front.offset_of(point).abs(), step.back.offset_of(point).abs())
-  if behind + before < polygon.hair { 1.0 } else { behind / (behind + before) }
+  depth = behind + before
+  if depth.is_finite() and depth >= polygon.hair { behind / depth } else { 1.0 }
 }
 
 // The floor in front of the stair, as if it were step 0. The pitch line begins there.
@@ -89,7 +93,7 @@ pub fn pinch(stair: Stair, step: Step) -> Pinch? {
       == house.floor_height
         - house.floor_thickness
         - step.level
-        - polygon.round_up(F64(stair.rises[step.number]) * covered.to)
+        - climb(stair.rises[step.number], covered.to)
   }
 
   own = pinch_over(stair, step)
@@ -99,10 +103,19 @@ pub fn pinch(stair: Stair, step: Step) -> Pinch? {
 fn pinch_over(stair: Stair, step: Step) -> Pinch? {
   house = stair.design.house
   covered = try cover(stair, step)
-  pitch_height = step.level + polygon.round_up(F64(stair.rises[step.number]) * covered.to)
+  pitch_height = step.level + climb(stair.rises[step.number], covered.to)
   Pinch {
     station: step.station_at(covered.to),
     pitch_height,
     headroom: house.ceiling() - pitch_height,
   }
+}
+
+// How far the pitch line has climbed, this fraction of the way over a step.
+fn climb(rise: Int, fraction: F64) -> Int {
+  claim if 0 <= rise <= 5000 and 0.0 <= fraction <= 1.0 {
+    0 <= result <= rise and -0.011 <= F64(result) - F64(rise) * fraction <= 1.0
+  }
+
+  polygon.round_up(F64(rise) * fraction)
 }
