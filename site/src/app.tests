@@ -1,7 +1,10 @@
 import test_tabs { css, open_tab }
-import ./rules/design { Design }
+import ./geometry/polygon
+import ./rules/design { Design, House }
 import ./rules/route { Route }
-import ./views/helpers { open_with }
+import ./rules/stair { set_out }
+import ./rules/survey
+import ./views/helpers { open_with, verdict }
 
 with test_tabs
 
@@ -30,6 +33,41 @@ test "the oddest stairs are still drawn" {
   expect tab.count(css(".sheets .tread")) == rise_count - 1
   expect tab.count(css("[data-step]")) == 3 * (rise_count - 1)
   expect tab.count(css("[d*=NaN], [transform*=NaN]")) == 0
+}
+
+test "a winding stair's figures and flaws are the surveyed ones, wherever they're shown" {
+  // A half turn to the left, whose lower winders are crossed by the opening's edge.
+  house = House { room_x: 3400, room_y: 1900, opening_x: 2200, opening_y: 1250, opening_top: 650 }
+  design = Design { house, route: Route(:right, 400, [800, 200, 1350], [:left, :left]), spread: 1 }
+  (tab, stair) = (open_with(design), set_out(design))
+  cells = tab.texts(css("#list td > span"))
+
+  for i, step in stair.steps {
+    inner_end = polygon.round_down(survey.inner_end(step))
+    clear = survey.headroom(stair, step).map(height => polygon.round_down(height))
+    shown = clear.map(height => "{height}") else "open"
+    expect cells[6 * i..6 * i + 5]
+      == ["{i + 1}", "{step.rise}", "{step.level}", "{inner_end}", shown]
+
+    var badges = List<Text>()
+    if clear is some(height) and height < 2000 { badges.push("short of headroom") }
+    if inner_end < 100 { badges.push("too narrow") }
+    expect tab.texts(css("#step-{i + 1} .badge")) == badges
+
+    // It's marked on the plan, in the side view and in the room.
+    expect tab.count(css(".faulty[data-step='{i + 1}']")) == if badges.is_empty() { 0 } else { 3 }
+  }
+
+  expect verdict(tab) == [
+    "Steps 2, 3, 4, 5 and 6 are short of 2000 headroom.",
+    "Steps 4, 5, 6, 7, 8 and 9 are narrower than 100 at the inner end.",
+  ]
+  expect tab.count(css("#list .fault")) == 5 + 6
+
+  lowest = stair.steps.filter_map(step => survey.headroom(stair, step)).sorted()[0]
+  narrowest = stair.steps.map(survey.inner_end).sorted()[0]
+  expect tab.texts(css(".faulty .amount"))
+    == ["{polygon.round_down(lowest)}", "{polygon.round_down(narrowest)}"]
 }
 
 test "nothing that's clicked or typed at random breaks the page" {

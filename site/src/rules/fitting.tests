@@ -1,4 +1,4 @@
-import ./design { House }
+import ./design { House, Limits }
 import ./samples
 
 fn best(design: Design) -> Proposal { propose(design)[0] }
@@ -24,4 +24,27 @@ test "limits that nothing can meet still get the nearest stairs" {
   (design.limits.rise, design.limits.going) = (0, 3000)
   found = propose(design)
   expect found.size == 7 and not found.any(proposal => proposal.report.fits())
+}
+
+test "the search changes only the route, the rises and the fanning, and hides no fault" {
+  design = samples.lifelike(each(0..8))
+  found = propose(design)
+  expect Set.of(found.map(proposal => proposal.stair.design.route.turns)).size == 7
+  for proposal in found {
+    offered = proposal.stair.design
+    expect offered
+      == Design { ..design, route: offered.route, rise_count: offered.rise_count, spread: none }
+    expect offered.route.arrival == design.route.arrival
+    expect proposal.report == checks.inspect(set_out(offered))
+  }
+
+  // The dialog counts on those that fit coming first.
+  fit_count = found.count(proposal => proposal.report.fits())
+  expect found[..fit_count].all(proposal => proposal.report.fits())
+}
+
+test "the search copes with the smallest and largest houses, and limits" {
+  (span, floor_height, limit) = (each(500, 10_000), each(1000, 5000), each(0, 3000))
+  house = House { floor_height, room_x: span, room_y: span, opening_x: span, opening_y: span }
+  expect propose(Design { house, limits: Limits { rise: limit, going: 0 } }).size == 7
 }
