@@ -27,6 +27,14 @@ test "a kite is marked out along its longest side" {
   ]
 }
 
+test "the smallest board for a zigzag tread lies along none of its sides" {
+  route = Route(:left, 0, [201, 817, 1954], [:left, :right])
+  cut = treads(set_out(Design { route, width: 762, rise_count: 3, spread: 0 }))[0]
+  for side in polygon.sides(cut.corners) {
+    expect cut.board.area() < board_along(cut.corners, side.direction()).area()
+  }
+}
+
 test "the grain can be kept along the front edge, at some cost in timber" {
   var design = Design {}
   least = sizes(design).sum(((length, width)) => length * width)
@@ -189,6 +197,9 @@ test "a tread's marks lead round it as it lies on the plan, and span its board" 
     (on_plan, marks) = (survey.sides(polygon.tidy(cut_outline(stair, stair.steps[i]))), cut.marks())
     marked = survey.sides(marks.map(mark => Vector(F64(mark.along), F64(mark.up))))
     expect cut.number == i + 1 and marks.size == on_plan.size
+
+    // The board isn't turned so that the front edge faces away from the reader.
+    expect cut.board.grain.dot(stair.steps[i].front.direction()) >= 0.0
 
     // Someone who faces along the grain has the board's far edge on their left.
     (along, up) = (cut.board.grain, -cut.board.grain.to_right())

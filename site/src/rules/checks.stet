@@ -12,7 +12,7 @@ pub data Reading {
   headroom: Int?,
 
   inner_end: Int,
-  past_wall: Int,
+  past_wall: Size,
 }
 
 // What a single step can have wrong with it.

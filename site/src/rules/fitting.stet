@@ -112,6 +112,8 @@ fn rank(proposal: Proposal) -> (Int, Int) {
 
 // Roughly how many millimeters are missing, in all. It's 0 only for a stair that fits.
 fn shortfall(stair: Stair, report: Report) -> Int {
+  claim if not report.fits() { result > 0 }
+
   limits = stair.design.limits
   var total = report.faults.size + max(0, limits.floor_at_foot - report.floor_at_foot)
   for reading in report.readings {

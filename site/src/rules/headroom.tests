@@ -14,6 +14,18 @@ test "headroom is least on the pitch line, right under the opening's edge" {
   expect headrooms(samples.straight())[..5] == [2000, 1800, 1720, none, none]
 }
 
+test "the side view is told where the ceiling ends, and where it begins again" {
+  stair = set_out(samples.straight())
+  expect pinch(stair, stair.steps[2]) is some(place) and place.station.is_near(600.0, 0.01)
+
+  // This half turn starts at x = 2700 in the open, and passes under the ceiling at x = 2100.
+  var design = Design { route: Route(:right, 0, [1500, 100, 1500], [:right, :right]), spread: 0 }
+  (design.house.opening_left, design.house.opening_x, design.house.opening_y) = (2100, 600, 1800)
+  turned = set_out(design)
+  expect cover(turned, turned.steps[1]) is some(part)
+    and turned.steps[1].station_at(part.from).is_near(600.0, 0.01)
+}
+
 test "an edge that's exactly over a step's front leaves that step open" {
   var design = samples.straight()
   (design.house.opening_left, design.house.opening_x) = (1000, 2500)
