@@ -27,13 +27,27 @@ The design is kept in the browser, and can be saved as a file. Ctrl+Z undoes a c
 | Rule | Proved | Only tested |
 |-|-|-|
 | The rises add up exactly to the floor height, and differ by at most a millimeter. | All of it, and that each step's height is the sum of the rises up to it. | |
-| Every step has the same depth along the walking line. | The line's length is divided into goings that are equal to the micrometer. | Measuring the line, and that each fanned edge crosses it at its mark. |
-| Any step that's short of headroom, or too narrow at its inner end, is named. | Every step gets a reading, and is named if that's under the limit, and not otherwise. | Measuring the headroom and the inner end. |
+| Every step has the same depth along the walking line. | The goings are equal to the micrometer, and add up to the flights and a quarter circle for each turn, to within 0.03 mm. The steps' marks on the line are a going apart, and each step's back edge is the next one's front. | Where the line lies on the plan, and that each edge crosses it at its mark. |
+| Any step that's short of headroom is named. | A step with a corner under the ceiling gets its own headroom, which is no more than there is over its tread, and no less than over the next. Any other step above the first is called open. A step is named if its headroom is under the limit, and not otherwise. | The step's outline, where its headroom falls within that one rise, and the headroom over the stride up to the first step. |
+| Any step that's too narrow at its inner end is named. | Each step is measured between its own two edges, and is named if that's under the limit, and not otherwise. | Measuring and rounding the distance between two edges. |
 
-The geometry is in floats, and none of it is proved. Tests on generated stairs check that the steps
-cover the flights and turns, that no step's edges cross, and that each tread fits its board, with
-none smaller at any whole degree. Dragging, the search, saving and all that the page draws or says
-are only tested.
+It's also proved that a stair that's said to fit has no rise, going, measured headroom or measured
+inner end past your limits, and that no step's figure is below the least headroom or the narrowest
+inner end. The proofs stop at the figures that the page is given to draw, and say nothing of a
+calculation that panics.
+
+**Checked at run time:** each number's range, and that the flights and turns make a route, whenever a
+design is typed, opened or read from the browser's storage.
+
+**Only tested:** the table's last column, the walls, the floor at the foot, the treads, their boards
+and templates, dragging, the search, saving, and all that the page draws or says.
+
+Generated tests use two kinds of stair: any that the page accepts, and lifelike ones, with a going of
+220 to 290 and usually the opening's edge across a winder. They compare the walking line, each headroom
+and each inner end with a slow survey (rules/survey.tests), to the millimeter or better. They check
+that the steps cover the flights and turns, that no edges cross, that a tread is its step and one
+nosing strip, that it fits its board with none smaller at any whole degree, and that its template
+isn't mirrored.
 
 ## How things are measured
 
@@ -43,10 +57,16 @@ The brief leaves these open, so they were decided here.
   a turn. The line is in the middle unless you place it, and always is on a stair that turns both ways.
 - **Headroom** is plumb from the pitch line to the ceiling, at the worst place across the step's whole
   width. The first step also answers for the stride up to it. The ceiling upstairs isn't checked.
+  Over a tapered step, the pitch line climbs in proportion to the distances from its two edges' lines.
+  If the going is longer than a turn's quarter circle, any ceiling over such a step counts as reaching
+  its back, which may understate the headroom by up to a rise.
 - **The inner end** is the least distance between a step's front edge and the next. On a slanting step
   that's less than its length along the string, so it's stricter than some regulations.
+  Headroom and inner ends are rounded down to whole millimeters, overlooking a hundredth.
 - **Fanning** tapers the same number of extra steps on each side of a turn, as far as the flights
   allow. Auto takes the fewest that meet your limit, up to six, or else the number that comes closest.
+- **The nosing** is one strip of the tread that lies under the next step. It follows the strings, and
+  stops at that step's back edge. With a going of over 300, it's cut off square one nosing past each end.
 - **A board** is the rectangle of least area round the tread and its nosing, rounded up to whole
   millimeters, unless you keep the grain along the front edge. Nothing is added for sawing or housings.
   The top tread stops at the opening's edge, and a last rise reaches the floor.
