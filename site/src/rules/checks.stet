@@ -122,7 +122,22 @@ pub fn Reading.has(self, flaw: Flaw, limits: Limits) -> Bool {
   }
 }
 
+// Its claims keep the proof of `inspect` short.
 fn step_faults(readings: [Reading], limits: Limits) -> List<Fault> {
+  claim every reading in readings {
+    if reading.has(:low, limits) { is_named(result, :low, reading.number) }
+  }
+
+  claim every reading in readings {
+    if reading.has(:narrow, limits) { is_named(result, :narrow, reading.number) }
+  }
+
+  claim every fault in result {
+    fault is :steps(flaw, numbers) and every number in numbers {
+      any reading in readings { reading.number == number and reading.has(flaw, limits) }
+    }
+  }
+
   var faults = List<Fault>()
   for flaw in Flaw.all {
     numbers = readings.filter(reading => reading.has(flaw, limits)).map(reading => reading.number)
