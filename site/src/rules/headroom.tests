@@ -1,4 +1,5 @@
-import ./design { Design }
+import ./checks
+import ./design { Design, House }
 import ./route { Route }
 import ./samples { Choices }
 import ./stair { set_out }
@@ -123,4 +124,31 @@ test "a step that runs on far past a turn is measured at its back" {
   // The opening's edge is 667.6 + 300 into a going of 1833.8. So someone on the walking line has
   // only 1126, where the distances to the step's edges would promise 1156.
   expect headrooms(design) == [2543 - 927 - 928, none]
+}
+
+test "a winder that spans a narrow well is named if the walking line is short of headroom" {
+  var design = Design {
+    house: House { floor_height: 2660, opening_x: 3600 },
+    route: Route(:right, 40, [0, 100, 2521], [:left, :left]),
+    width: 882,
+    rise_count: 14,
+    inset: 258,
+    spread: 0,
+  }
+
+  // The walking line comes out from under the ceiling 405.3 + 60 from the foot, which is 0.763 of
+  // the way over step 2. The pitch line is then at 524.9, and the ceiling is at 2420.
+  expect headrooms(design)[1] == 1895
+  design.limits.headroom = 1896
+  expect checks.inspect(set_out(design)).names(:low, 2)
+}
+
+test "a long winder that spans the well has no more headroom than its walking line" {
+  house = House { floor_height: 1000, floor_thickness: 20, opening_x: 550, opening_y: 613 }
+  route = Route(:right, 0, [6787, 100, 0], [:right, :right])
+  design = Design { house, route, width: 550, rise_count: 13, inset: 443, spread: 0 }
+
+  // The edge is 695.9 + 63 from the top, which is 0.1 of a going of 689.9 before the back of step
+  // 11. So the pitch line is at 846 + 77 × 0.9, and the ceiling is at 980.
+  expect headrooms(design)[10] == 64
 }
