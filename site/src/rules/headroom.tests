@@ -104,8 +104,22 @@ test "an opening that's cut exactly to the stair leaves its steps open" (seed: I
 }
 
 test "nobody on the walking line has less headroom than their step is given" (choices: Choices) {
-  stair = set_out(choices.design())
-  house = stair.design.house
+  expect_clear_walk(choices.design())
+}
+
+test "nor in a tight half turn, wherever the opening's edge crosses its well" (seed: Int) {
+  var design = samples.tight_half_turn(seed)
+  (well, spare) = (design.route.flights[1], design.house.opening_y - design.width)
+
+  // This much of the well is under the opening, beside the top flight.
+  for open_part in 0..=well by 10 {
+    design.route.offset = if design.route.turns[1] == :left { open_part } else { spare - open_part }
+    expect_clear_walk(design)
+  }
+}
+
+fn expect_clear_walk(design: Design) {
+  (stair, house) = (set_out(design), design.house)
   for step in stair.steps {
     given = pinch(stair, step)?.headroom
     for percent in 1..100 {

@@ -96,6 +96,22 @@ pub fn lifelike(seed: Int) -> Design {
   house_round(set_out(design), edit rng)
 }
 
+// A half turn round a narrow well, in an opening that's longer than the stair and wider than a
+// flight. It arrives on the right, and its going is about 220 to 350.
+pub fn tight_half_turn(seed: Int) -> Design {
+  var rng = random.new(seed)
+  hand = Hand.all[rng.below(2)]
+  lengths = [rng.between(0, 600), rng.between(100, 130), rng.between(1800, 2200)]
+  Design {
+    house: House { floor_height: 2470, opening_x: 3600 },
+    route: Route(:right, 0, lengths, [hand, hand]),
+    width: rng.between(600, 1000),
+    rise_count: 13,
+    inset: rng.between(250, 400),
+    spread: rng.between(0, 2),
+  }
+}
+
 fn lifelike_route(design: Design, edit rng: Rng) -> Route {
   var turns = List<Hand>()
   for _ in 0..rng.between(1, 2) { turns.push(Hand.all[rng.below(2)]) }
