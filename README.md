@@ -57,7 +57,8 @@ The brief leaves these open, so they were decided here.
   a turn. The line is in the middle unless you place it, and always is on a stair that turns both ways.
 - **Headroom** is plumb from the pitch line to the ceiling, at the worst place across the step's whole
   width. The first step also answers for the stride up to it. The ceiling upstairs isn't checked.
-  Over a tapered step, the pitch line climbs in proportion to the distances from its two edges' lines.
+  Over a tapered step, the pitch line climbs in proportion to the distances from its two edges' lines,
+  and no step is given more headroom than someone on the walking line has.
   If the going is longer than a turn's quarter circle, any ceiling over such a step counts as reaching
   its back, which may understate the headroom by up to a rise.
 - **The inner end** is the least distance between a step's front edge and the next. On a slanting step

@@ -42,7 +42,35 @@ pub fn cover(stair: Stair, step: Step) -> Cover? {
   }
 
   (from, to) = (try fractions.min(), try fractions.max())
-  Cover { from, to: if is_sprawling(stair, step) { 1.0 } else { to } }
+  if is_sprawling(stair, step) { return Cover { from, to: 1.0 } }
+  Cover { from, to: max(to, walked_under_ceiling(stair, step) else to) }
+}
+
+// How far over a step the walking line last has ceiling above it. Across a narrow well, that can be
+// a little further than the distances to the step's edges make it.
+fn walked_under_ceiling(stair: Stair, step: Step) -> F64? {
+  claim if result is some(fraction) { 0.0 <= fraction <= 1.0 }
+
+  // The line can only double back at the top of a turn. So beyond the last of these places that has
+  // ceiling, it comes into the open just once.
+  course = stair.course
+  tops = course.turns.map(turn => (turn.station + course.arc() - step.station) / stair.going())
+  places = [0.0, 1.0] + tops.filter(fraction => 0.0 <= fraction <= 1.0)
+  var covered = try places.filter(fraction => has_ceiling(stair, step, fraction)).max()
+  var open = 1.0
+  for _ in 0..24 {
+    invariant 0.0 <= covered <= 1.0 and 0.0 <= open <= 1.0
+
+    middle = (covered + open) / 2.0
+    if has_ceiling(stair, step, middle) { covered = middle } else { open = middle }
+  }
+
+  covered
+}
+
+fn has_ceiling(stair: Stair, step: Step, fraction: F64) -> Bool {
+  place = stair.course.walking_point(step.station_at(fraction))
+  stair.design.house.opening().overshoot(place) >= graze
 }
 
 fn past(opening: Bounds, edge: Edge, point: Vector) -> F64 {

@@ -76,7 +76,11 @@ test "a winder is measured at its wide end, where the walking line is already in
 }
 
 test "each step has the headroom that a survey finds, or is open in both" (choices: Choices) {
-  stair = set_out(choices.design())
+  expect_as_surveyed(choices.design())
+}
+
+fn expect_as_surveyed(design: Design) {
+  stair = set_out(design)
   for step in stair.steps {
     (found, surveyed) = (pinch(stair, step), survey.headroom(stair, step))
     expect (found is none) == (surveyed is none)
@@ -115,6 +119,7 @@ test "nor in a tight half turn, wherever the opening's edge crosses its well" (s
   for open_part in 0..=well by 10 {
     design.route.offset = if design.route.turns[1] == :left { open_part } else { spare - open_part }
     expect_clear_walk(design)
+    expect_as_surveyed(design)
   }
 }
 

@@ -80,6 +80,23 @@ fn most_climbed(house: House, front: Segment, back: Segment, outline: [Vector]) 
   fractions.max()
 }
 
+// The most of a going that someone has walked over a step while they're under the ceiling.
+fn most_walked(stair: Stair, step: Step) -> F64 {
+  places = List.filled_by(33, part => F64(part) / 32.0)
+  var walked = places.last_where(place => is_covered(stair, step, place)) else 0.0
+  for halvings in 6..30 {
+    further = walked + 1.0 / F64(1 << halvings)
+    if further <= 1.0 and is_covered(stair, step, further) { walked = further }
+  }
+
+  walked
+}
+
+fn is_covered(stair: Stair, step: Step, walked: F64) -> Bool {
+  goings_to_top = F64(stair.steps.size - step.number + 1) - walked
+  has_ceiling(stair.design.house, walked_down(stair.design, stair.going() * goings_to_top))
+}
+
 // A step's headroom as README.md defines it, before any rounding.
 pub fn headroom(stair: Stair, step: Step) -> F64? {
   house = stair.design.house
@@ -87,7 +104,8 @@ pub fn headroom(stair: Stair, step: Step) -> F64? {
   if most_climbed(house, step.front, step.back, step.outline) is some(fraction) {
     rise = (stair.steps.get(step.number)?.level else house.floor_height) - step.level
     is_sprawling = step.is_tapered() and stair.going() > stair.course.inset * pi / 2.0
-    return ceiling - F64(step.level) - F64(rise) * if is_sprawling { 1.0 } else { fraction }
+    climbed = if is_sprawling { 1.0 } else { max(fraction, most_walked(stair, step)) }
+    return ceiling - F64(step.level) - F64(rise) * climbed
   }
 
   if step.number > 1 { return none }
