@@ -30,6 +30,14 @@ test "changes are undone and redone one at a time, and a move that does nothing 
   expect flights(tab) == ["1160", "1850"] and tab.is_disabled("Redo")
 }
 
+test "Ctrl+Z undoes an entry while the focus is still in the fields" {
+  tab = open_tab("/")
+  tab.type("Floor to floor", "2700")
+  tab.press(each("enter", "tab"))
+  tab.press("ctrl+z")
+  expect tab.is_visible("7 × 185 + 8 × 186 = 2783") and tab.value("Floor to floor") == "2783"
+}
+
 test "two tabs work on one design, and neither can undo the other's change" {
   (one, other) = (open_tab("/"), open_tab("/"))
   enter(one, "Floor to floor", 2650)
