@@ -15,6 +15,9 @@ pub fn enter(tab: BrowserTab, field: Str, number: Int) {
   tab.press("enter")
 }
 
+// The labels of the number fields that are showing.
+pub fn number_fields(tab: BrowserTab) -> List<Text> { tab.texts(css("label:has([type=number])")) }
+
 pub fn verdict(tab: BrowserTab) -> List<Text> { tab.texts(css(".verdict strong")) }
 pub fn flights(tab: BrowserTab) -> List<Text> { tab.texts(css("#plan .dimension")) }
 

@@ -1,5 +1,6 @@
 import test_tabs { css, open_tab, role }
-import ./helpers { enter, flights, verdict }
+import ../rules/design { Design }
+import ./helpers { enter, flights, number_fields, open_with, verdict }
 
 with test_tabs
 
@@ -84,4 +85,28 @@ test "the opening's place, the width and the arrival each move the stair" {
   tab.type("At its edge on the", "bottom")
   enter(tab, "Along that edge", 1000)
   expect verdict(tab).has("The floor in front of step 1 is 150 deep, and you want 700.")
+}
+
+test "in any field, Ctrl+Z takes back the entry and no more, whether or not it was finished" {
+  set_time_limit(120s)
+  tab = open_with(Design { inset: 400 })
+  tab.press_in("Move the foot", "down")
+  tab.click(each("House", "Stair", "Limits"))
+  (saved, fields) = (tab.stored(:local, "design"), number_fields(tab))
+  expect fields.size >= 7
+
+  for label in fields {
+    field = role(:field, label)
+    before = tab.value(field)
+    next = "{(before.to_int() else panic("{label} has a number")) + 1}"
+
+    // The arrow to the left finishes nothing, and the one that points up is an entry in itself.
+    for (text, key) in [(next, "enter"), (next, "left"), (before, "up"), ("99999", "left")] {
+      tab.type(field, text)
+      tab.press(key)
+      tab.press("ctrl+z")
+      expect tab.stored(:local, "design") == saved
+      expect tab.value(field) == before and tab.is_focused(field)
+    }
+  }
 }
