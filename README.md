@@ -20,7 +20,8 @@ been tried in Chromium.
    tries likely places, and not all of them, so it can miss one that would fit.
 4. Print the drawings, or download the cutting list and a full-size SVG template of any tread.
 
-The design is kept in the browser, and can be saved as a file. Ctrl+Z undoes a change.
+The design is kept in the browser, and can be saved as a file. Ctrl+Z undoes a change, or an entry
+that's still being typed.
 
 ## The rules
 
@@ -78,7 +79,7 @@ The brief leaves these open, so they were decided here.
 ## The code
 
 In site/src, geometry/ and rules/ are plain functions, with the claims. Begin at rules/stair.stet.
-workshop.stet and gesture.stet hold the state, and views/ draws it.
+workshop.stet, gesture.stet and typing.stet hold the state, and views/ draws it.
 
 The page uses Stet's look, data_table, undo, uploads, icons, dialog, tabs, toasts, tooltips and
 shortcuts. It leaves out these parts:

@@ -3,6 +3,7 @@ import widgets/shortcuts
 import widgets/toasts
 import widgets/tooltips
 import ./gesture
+import ./typing
 import ./views/cutting_list { CuttingList }
 import ./views/masthead { Masthead }
 import ./views/measurements { Measurements }
@@ -24,7 +25,7 @@ const commands = [
 fn run(shortcut: Shortcut) {
   gesture.cancel()
   match shortcut {
-    :undo => workshop.step_back()
+    :undo => if not typing.take_back() { workshop.step_back() }
     :redo => workshop.step_forward()
     :cancel_drag => {}
   }
@@ -33,7 +34,13 @@ fn run(shortcut: Shortcut) {
 view Page() {
   var listener = shortcuts.Listener()
 
-  <div on.keydown={if @listener.press(event, commands) is some(shortcut) { run(shortcut) }}>
+  // The listener would leave Ctrl+Z in a field to the browser, which only undoes the field's text.
+  fn press(event: KeyEvent) {
+    anywhere = KeyEvent { ..event, in_text_field: false }
+    if @listener.press(anywhere, commands) is some(shortcut) { run(shortcut) }
+  }
+
+  <div on.keydown={press(event)} on.beforeinput={typing.begin()} on.focusin={typing.forget()}>
     <Masthead/>
     <div class="workshop">
       <Measurements design={workshop.current}/>

@@ -38,6 +38,25 @@ test "Ctrl+Z undoes an entry while the focus is still in the fields" {
   expect tab.is_visible("7 × 185 + 8 × 186 = 2783") and tab.value("Floor to floor") == "2783"
 }
 
+test "Ctrl+Z takes back a refused entry, or half a number, before it undoes anything else" {
+  tab = open_tab("/")
+  tab.press_in("Move the foot", "down")
+  tab.click("Stair")
+  tab.focus("Walking line, from the inner edge")
+  for key in ["9", "-"] {
+    tab.press(key)
+    tab.press("enter")
+    expect tab.count(css("input:invalid")) == 1
+    tab.press("ctrl+z")
+    expect tab.count(css("input:invalid")) == 0 and flights(tab) == ["1160", "1850"]
+  }
+
+  tab.press("ctrl+z")
+  expect flights(tab) == ["1150", "1850"]
+  tab.press("ctrl+shift+z")
+  expect flights(tab) == ["1160", "1850"]
+}
+
 test "two tabs work on one design, and neither can undo the other's change" {
   (one, other) = (open_tab("/"), open_tab("/"))
   enter(one, "Floor to floor", 2650)
