@@ -106,6 +106,14 @@ test "a strip that just reaches a corner of the well has no whisker beyond it" {
   expect cut.marks().map(mark => mark.degrees) == [23.4, 66.6, 90.0, 90.0, 270.0]
 }
 
+test "a winder's strip still reaches the string when the going is just over 300" {
+  // The goings are 299.9 and 300.1. Step 8's front edge meets the inner string at 27°, so the strip
+  // under it runs on for about two nosings.
+  route = Route(:right, 0, [each(1064, 1066), 100, 1700], [:left, :left])
+  cut = treads(set_out(Design { route }))[6]
+  expect cut.corners.size == 5 and cut.board.length == 1191
+}
+
 test "a tread is what's seen of its step, and a nosing's depth of the next" (choices: Choices) {
   stair = set_out(choices.design())
   nosing = F64(stair.design.timber.nosing)
