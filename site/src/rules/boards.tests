@@ -116,6 +116,17 @@ test "a winder's strip still reaches the string when the going is just over 300"
 
 test "a tread is what's seen of its step, and a nosing's depth of the next" (choices: Choices) {
   stair = set_out(choices.design())
+  expect_whole_strips(stair, longest_horn(stair))
+}
+
+test "no going that's walked in one stride leaves a hole under a nosing" (seed: Int) {
+  // With three fewer rises, a lifelike stair's going is from 260 to 390.
+  lifelike = samples.lifelike(seed)
+  gentler = Design { ..lifelike, rise_count: lifelike.rise_count - 3 }
+  expect_whole_strips(set_out(each(gentler, samples.tight_half_turn(seed))), F64.infinity())
+}
+
+fn expect_whole_strips(stair: Stair, horn: F64) {
   nosing = F64(stair.design.timber.nosing)
   for i, cut in treads(stair) {
     (step, above) = (stair.steps[i], stair.steps.get(i + 1)?.outline else [])
@@ -123,7 +134,7 @@ test "a tread is what's seen of its step, and a nosing's depth of the next" (cho
       if survey.is_on(step.outline, point) or survey.is_on(above, point) { continue }
       is_in_strip = survey.is_inside(above, point)
         and 0.0 < survey.depth_past(step.back, point) < nosing
-        and survey.beyond_ends(step.back, point) < longest_horn(stair)
+        and survey.beyond_ends(step.back, point) < horn
         and not is_cut_off(stair, step.back, point)
       is_timber = survey.is_inside(cut.corners, cut.board.place(point))
       expect is_timber == (survey.is_inside(step.outline, point) or is_in_strip)
