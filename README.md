@@ -68,7 +68,8 @@ The brief leaves these open, so they were decided here.
 - **Fanning** tapers the same number of extra steps on each side of a turn, as far as the flights
   allow. Auto takes the fewest that meet your limit, up to six, or else the number that comes closest.
 - **The nosing** is one strip of the tread that lies under the next step. It follows the strings, and
-  stops at that step's back edge. With a going of over 300, it's cut off square one nosing past each end.
+  stops at that step's back edge. If the going is over 400, or longer than a turn's quarter circle,
+  it's cut off square one nosing past each end, which can leave a gap at the string.
 - **A board** is the rectangle of least area round the tread and its nosing, rounded up to whole
   millimeters, unless you keep the grain along the front edge. Nothing is added for sawing or housings.
   The top tread stops at the opening's edge, and a last rise reaches the floor.

@@ -4,7 +4,8 @@ import ../geometry/polygon { Bounds }
 import ../geometry/vector { Segment, Vector }
 import ./stair { Stair, Step }
 
-const longest_usual_going = 300.0
+// Beyond this, a step in a tight half turn can curl back to its own front edge's line.
+const longest_usual_going = 400.0
 
 // A rectangle on the plan, in whole millimeters, whose length runs along `grain`.
 pub data Board { length: Int, width: Int, grain: Vector, origin: Vector }
@@ -46,7 +47,7 @@ fn nosing_of(stair: Stair, step: Step) -> List<Vector> {
 
   // A very long step may go round a turn and run on beside its front edge's line, or come back
   // across it. Those parts of it aren't its nosing.
-  if stair.going() > longest_usual_going {
+  if stair.has_long_steps() or stair.going() > longest_usual_going {
     strip = polygon.clip(strip, point => nosing + (point - front.from).dot(front.direction()))
     strip = polygon.clip(strip, point => nosing - (point - front.to).dot(front.direction()))
   }

@@ -1,3 +1,4 @@
+import math { pi }
 import ./design { Design, Timber }
 import ./route { Route }
 import ./samples { Choices }
@@ -109,9 +110,10 @@ test "a strip that just reaches a corner of the well has no whisker beyond it" {
 test "a winder's strip still reaches the string when the going is just over 300" {
   // The goings are 299.9 and 300.1. Step 8's front edge meets the inner string at 27°, so the strip
   // under it runs on for about two nosings.
-  route = Route(:right, 0, [each(1064, 1066), 100, 1700], [:left, :left])
+  (lowest, board_length) = each((1064, 1191), (1066, 1190))
+  route = Route(:right, 0, [lowest, 100, 1700], [:left, :left])
   cut = treads(set_out(Design { route }))[6]
-  expect cut.corners.size == 5 and cut.board.length == 1191
+  expect cut.corners.size == 5 and cut.board.length == board_length
 }
 
 test "a tread is what's seen of its step, and a nosing's depth of the next" (choices: Choices) {
@@ -123,7 +125,9 @@ test "no going that's walked in one stride leaves a hole under a nosing" (seed: 
   // With three fewer rises, a lifelike stair's going is from 260 to 390.
   lifelike = samples.lifelike(seed)
   gentler = Design { ..lifelike, rise_count: lifelike.rise_count - 3 }
-  expect_whole_strips(set_out(each(gentler, samples.tight_half_turn(seed))), F64.infinity())
+  design = each(gentler, samples.tight_half_turn(seed))
+  expect_whole_strips(set_out(design), F64.infinity())
+  expect_one_strip(design)
 }
 
 fn expect_whole_strips(stair: Stair, horn: F64) {
@@ -167,7 +171,8 @@ fn is_cut_off(stair: Stair, back: Segment, point: Vector) -> Bool {
 
 // How far a strip may follow the string past the end of its step's back edge.
 fn longest_horn(stair: Stair) -> F64 {
-  if stair.going() > 300.0 { F64(stair.design.timber.nosing) } else { 300.0 }
+  is_cut = stair.going() > min(400.0, stair.course.inset * pi / 2.0)
+  if is_cut { F64(stair.design.timber.nosing) } else { max(300.0, stair.going()) }
 }
 
 test "all that a tread gains is one strip along its back edge" (choices: Choices) {

@@ -84,9 +84,7 @@ fn past(opening: Bounds, edge: Edge, point: Vector) -> F64 {
 
 // A tapered step that's long enough to take in a whole turn has no even slope between its edges,
 // so any ceiling over it counts as reaching its back.
-fn is_sprawling(stair: Stair, step: Step) -> Bool {
-  stair.going() > stair.course.arc() and step.is_tapered()
-}
+fn is_sprawling(stair: Stair, step: Step) -> Bool { stair.has_long_steps() and step.is_tapered() }
 
 // How far a point is from a step's front to its back. Where the two meet, it's the back.
 fn progress(step: Step, point: Vector) -> F64 {

@@ -129,6 +129,9 @@ pub fn Step.station_at(self, fraction: F64) -> F64 { @station + F64(@going) / 10
 // The depth of each step along the walking line, in millimeters.
 pub fn Stair.going(self) -> F64 { F64(@steps[0].going) / 1000.0 }
 
+// Whether one step is long enough to take in a whole turn.
+pub fn Stair.has_long_steps(self) -> Bool { @going() > @course.arc() }
+
 pub fn Stair.lowest_rise(self) -> Int { @rises.min() else panic("a stair has rises") }
 pub fn Stair.highest_rise(self) -> Int { @rises.max() else panic("a stair has rises") }
 fn Stair.mean_rise(self) -> F64 { F64(@rises.sum()) / F64(@rises.size) }
