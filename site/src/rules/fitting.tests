@@ -48,3 +48,23 @@ test "the search copes with the smallest and largest houses, and limits" {
   house = House { floor_height, room_x: span, room_y: span, opening_x: span, opening_y: span }
   expect propose(Design { house, limits: Limits { rise: limit, going: 0 } }).size == 7
 }
+
+test "a half turn that fits isn't answered with no fit" {
+  design = Design {
+    house: House {
+      floor_height: 2865,
+      floor_thickness: 170,
+      room_x: 2582,
+      room_y: 2052,
+      opening_x: 1782,
+      opening_y: 2052,
+      opening_left: 678,
+    },
+    route: Route(:left, 1076, [1166, 100, 806], [:right, :right]),
+    width: 976,
+    limits: Limits { inner_end: 60, going: 250, rise: 200, floor_at_foot: 300 },
+  }
+
+  expect checks.inspect(set_out(design)).fits()
+  expect best(design).report.fits()
+}
