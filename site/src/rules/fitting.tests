@@ -68,3 +68,23 @@ test "a half turn that fits isn't answered with no fit" {
   expect checks.inspect(set_out(design)).fits()
   expect best(design).report.fits()
 }
+
+test "if the builder's own stair fits, the search finds that its shape fits" {
+  var design = samples.lifelike(each(0..8))
+
+  // Limits that the stair only just meets leave the search little to find.
+  stair = set_out(design)
+  report = checks.inspect(stair)
+  design.limits = Limits {
+    headroom: (report.lowest()?.headroom else 2000).clamp(0, 3000),
+    inner_end: stair.narrowest_step().inner_end(),
+    going: polygon.round_down(stair.going()),
+    rise: stair.highest_rise(),
+    floor_at_foot: report.floor_at_foot,
+  }
+
+  shapes_that_fit = propose(design)
+    .filter(proposal => proposal.report.fits())
+    .map(proposal => proposal.stair.design.route.turns)
+  expect shapes_that_fit.has(design.route.turns) or not checks.inspect(set_out(design)).fits()
+}
