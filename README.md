@@ -17,7 +17,7 @@ been tried in Chromium.
    edges, and Escape cancels a drag. The arrow keys move a handle by 10 mm, or by 1 mm with Shift.
    Turns are added, and exact lengths typed, under **Stair**.
 3. Or press **Find a fit**, which tries straight, quarter-turn, half-turn and S-shaped stairs. It
-   tries likely places, and not all of them, so it can miss one that would fit.
+   tries likely places, and your own stair if that fits, so it can miss one that would fit elsewhere.
 4. Print the drawings, or download the cutting list and a full-size SVG template of any tread.
 
 The design is kept in the browser, and can be saved as a file. Ctrl+Z undoes a change, or an entry

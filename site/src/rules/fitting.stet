@@ -51,6 +51,8 @@ fn candidates(design: Design, turns: [Hand]) -> List<Design> {
     }
   }
 
+  // The builder may have found a fit in a place that the search doesn't try.
+  if turns == design.route.turns and checks.inspect(set_out(design)).fits() { found.push(design) }
   found
 }
 
