@@ -91,6 +91,8 @@ test "a file that isn't a stair is refused, and the design stays" {
     each(
       "a shopping list",
       `{"name": "another program's"}`,
+      `{}`,
+      `{"width": 900}`,
       `{"rise_count": 0}`,
       `{"route": {"arrival": "top", "offset": 0, "flights": [900], "turns": ["left"]}}`,
     ),
