@@ -1,4 +1,5 @@
 import test_tabs { BrowserTab, css, open_tab }
+import ../rules/samples { Choices }
 import ./helpers { enter, flights }
 
 with test_tabs
@@ -99,6 +100,43 @@ test "a file that isn't a stair is refused, and the design stays" {
   )
   expect tab.is_visible("That file isn't a stair that this page saved.")
   expect tab.value("Floor to floor") == "2650"
+}
+
+test "a file opens if it's whole, and not if any measurement is missing" (choices: Choices) {
+  design = choices.design()
+  expect read_design(json.encode(design)) == design
+
+  // A walking line in the middle, and fanning that's left to the page, are saved as no field.
+  whole = json.decode<json.Tree>(json.encode(Design { ..design, inset: none, spread: none }))
+  for part in whole.root().entries() {
+    var damaged = copy whole
+    _ = damaged.remove(part.name)
+    expect read_design(damaged.json()) is none
+
+    if part.name is "width" | "rise_count" { continue }
+    for field in part.value.entries() {
+      damaged = copy whole
+      _ = damaged.remove_at([part.name, field.name])
+      expect read_design(damaged.json()) is none
+    }
+  }
+}
+
+// A field that's added to a design mustn't shut out the files that people already have.
+test "a file that the first version saved still opens, however it's laid out" {
+  saved = """
+    \{
+      "width": 900, "rise_count": 14, "inset": 400, "spread": 2,
+      "route": \{"arrival": "top", "offset": 0, "flights": [900, 1700], "turns": ["left"]},
+      "house": \{
+        "floor_height": 2650, "floor_thickness": 200, "room_x": 3000, "room_y": 4000,
+        "opening_x": 1800, "opening_y": 2600, "opening_left": 0, "opening_top": 900
+      },
+      "timber": \{"thickness": 45, "nosing": 25, "is_grain_along_front": true},
+      "limits": \{"headroom": 1900, "inner_end": 90, "going": 230, "rise": 200, "floor_at_foot": 600}
+    }
+    """
+  expect read_design(saved)?.house.floor_height == 2650
 }
 
 test "a saved stair that can't be read isn't passed off as the sample" {
