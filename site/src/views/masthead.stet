@@ -12,10 +12,17 @@ fn save_file() {
   Files.download(File([json.encode(workshop.kept)], "stair.json"))
 }
 
-// Every field of a design has a default, so any JSON object would read as one. Strict reading
-// refuses the fields of some other program's file.
+// Every field of a design has a default, so any JSON object would read as one, with the sample's
+// measurements for those that it lacks. A file has to hold just what saving its design would write.
 fn read_design(text: Str) -> Design? {
-  json.decode_strict<Design>(text) catch _ { none }
+  opened = try json.try_decode<Design>(text)
+  if in_order(text) == in_order(json.encode(opened)) { opened } else { none }
+}
+
+fn in_order(text: Str) -> json.Tree? {
+  var tree = try json.Tree.read_json(text)
+  tree.sort()
+  tree
 }
 
 action open_file(file: File) {
