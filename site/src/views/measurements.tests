@@ -70,6 +70,13 @@ test "a refused entry says what's allowed" {
   expect tab.has_text(role(:alert), "1000")
 }
 
+test "a walking line that's refused says how far out it may be" {
+  tab = open_tab("/")
+  tab.click("Stair")
+  enter(tab, "Walking line, from the inner edge", 550)
+  expect tab.has_text(role(:alert), "500")
+}
+
 test "the opening's place, the width and the arrival each move the stair" {
   tab = open_tab("/")
   enter(tab, "From the left wall", 300)
