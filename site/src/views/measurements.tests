@@ -77,6 +77,24 @@ test "a walking line that's refused says how far out it may be" {
   expect tab.has_text(role(:alert), "500")
 }
 
+test "every number field takes the ends of its range, and names the end that's overstepped" {
+  set_time_limit(120s)
+  tab = open_tab("/")
+  tab.click(each("House", "Stair", "Limits"))
+  for label in number_fields(tab) {
+    field = role(:field, label)
+    for (attribute, step) in [("max", 1), ("min", -1)] {
+      end = tab.attribute(field, attribute)?.to_int() else panic("{label} has no {attribute}")
+      enter(tab, label, end)
+      expect tab.count(css("input:invalid")) == 0
+      enter(tab, label, end + step)
+      expect tab.texts(role(:alert)).any(it => it.starts_with(label) and it.contains(" {end}."))
+      tab.press("tab")
+      expect tab.value(field) == "{end}"
+    }
+  }
+}
+
 test "the opening's place, the width and the arrival each move the stair" {
   tab = open_tab("/")
   enter(tab, "From the left wall", 300)
