@@ -161,6 +161,8 @@ view StepFields(design: Design) {
         "Walking line, from the inner edge"
         <input
           type="number"
+          min="200"
+          max="500"
           placeholder="middle"
           value={design.inset}
           on.change={change(it => it.inset = value)}
