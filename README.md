@@ -10,6 +10,18 @@ been tried in Chromium.
     stet test
     stet release        # writes the site to site/dist
 
+## Questions for the owner
+
+- **Should a stair that arrives at a wall still fit?** Only the room below is measured. So if the
+  opening's edge is on its wall, a stair that arrives there "fits", and the search offers it. That's
+  right where the upper floor runs on over that wall, and wrong where the wall goes on up. A limit on
+  the floor at the head would settle it. Nor is the ceiling upstairs checked, such as a sloping roof.
+- **Do very long winders have to be exact?** With a going longer than a turn's quarter circle, which is
+  314 for a walking line 200 from the inner edge, a step can be named for headroom that it has, and its
+  nosing strip is cut short. The strip is also cut on any going over 400. Both are described below.
+- **Is a search that can miss enough?** "No fit found" doesn't mean that there is none. For one thing,
+  it keeps your width and arrival, and aims for rises of 230 at most, whatever your limit.
+
 ## Using it
 
 1. Enter the heights, the opening and the room under **House**, and what you'll accept under **Limits**.
@@ -17,11 +29,11 @@ been tried in Chromium.
    edges, and Escape cancels a drag. The arrow keys move a handle by 10 mm, or by 1 mm with Shift.
    Turns are added, and exact lengths typed, under **Stair**.
 3. Or press **Find a fit**, which tries straight, quarter-turn, half-turn and S-shaped stairs. It
-   tries likely places, and your own stair if that fits, so it can miss one that would fit elsewhere.
+   tries likely places and your own stair, but not every place, so it can miss one that would fit.
 4. Print the drawings, or download the cutting list and a full-size SVG template of any tread.
 
-The design is kept in the browser, and can be saved as a file. Ctrl+Z undoes a change, or an entry
-that's still being typed.
+The design is kept in the browser, and can be saved as a file. A file that lacks any of its
+measurements is refused. Ctrl+Z undoes a change, or an entry that's still being typed.
 
 ## The rules
 
@@ -40,15 +52,17 @@ calculation that panics.
 **Checked at run time:** each number's range, and that the flights and turns make a route, whenever a
 design is typed, opened or read from the browser's storage.
 
-**Only tested:** the table's last column, the walls, the floor at the foot, the treads, their boards
-and templates, dragging, the search, saving, and all that the page draws or says.
+**Only tested:** the table's last column, that a stair within your limits is said to fit, the walls,
+the floor at the foot, the treads, their boards and templates, dragging, undo, the search, saving, and
+all that the page draws or says.
 
 Generated tests use two kinds of stair: any that the page accepts, and lifelike ones, with a going of
 220 to 290 and usually the opening's edge across a winder. They compare the walking line, each headroom
 and each inner end with a slow survey (rules/survey.tests), to the millimeter or better. They check
 that the steps cover the flights and turns, that no edges cross, that a tread is its step and one
 nosing strip, that it fits its board with none smaller at any whole degree, and that its template
-isn't mirrored.
+isn't mirrored. Tight half turns are also tried with the opening's edge across their well, and nosing
+strips on goings of up to 390.
 
 ## How things are measured
 
