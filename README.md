@@ -10,17 +10,15 @@ been tried in Chromium.
     stet test
     stet release        # writes the site to site/dist
 
-## Questions for the owner
+## What it leaves to the builder
 
-- **Should a stair that arrives at a wall still fit?** Only the room below is measured. So if the
-  opening's edge is on its wall, a stair that arrives there "fits", and the search offers it. That's
-  right where the upper floor runs on over that wall, and wrong where the wall goes on up. A limit on
-  the floor at the head would settle it. Nor is the ceiling upstairs checked, such as a sloping roof.
-- **Do very long winders have to be exact?** With a going longer than a turn's quarter circle, which is
-  314 for a walking line 200 from the inner edge, a step can be named for headroom that it has, and its
-  nosing strip is cut short. The strip is also cut on any going over 400. Both are described below.
-- **Is a search that can miss enough?** "No fit found" doesn't mean that there is none. For one thing,
-  it keeps your width and arrival, and aims for rises of 230 at most, whatever your limit.
+- **He chooses where to arrive, and nothing upstairs is checked.** Only the room below is measured. A
+  stair that arrives at a wall still fits, and the ceiling upstairs, such as a sloping roof, isn't known.
+- **Very long winders aren't exact.** With a going longer than a turn's quarter circle, which is 314 for
+  a walking line 200 from the inner edge, a step can be named for headroom that it has, and its nosing
+  strip is cut short. The strip is also cut on any going over 400. Both are described below.
+- **The search may miss a fit.** "No fit found" doesn't mean that there is none. For one thing, it keeps
+  your width and arrival, and aims for rises of 230 at most, whatever your limit.
 
 ## Using it
 
@@ -85,11 +83,36 @@ The brief leaves these open, so they were decided here.
   stops at that step's back edge. If the going is over 400, or longer than a turn's quarter circle,
   it's cut off square one nosing past each end, which can leave a gap at the string.
 - **A board** is the rectangle of least area round the tread and its nosing, rounded up to whole
-  millimeters, unless you keep the grain along the front edge. Nothing is added for sawing or housings.
+  millimeters, unless you keep the grain along the front edge. Nothing is added for sawing.
   The top tread stops at the opening's edge, and a last rise reaches the floor.
 - A stair has up to two quarter turns, at least 100 mm apart. A third could take it over itself, and a
-  landing would break the rule of equal depth. The room and the opening are rectangles. Strings, newels
-  and rails aren't drawn, and the first limits are only examples.
+  landing would break the rule of equal depth. The room and the opening are rectangles. Newels and
+  rails aren't drawn, and the first limits are only examples.
+- **A side's figure** is drawn only where it's clear of the lines, the letters and the other figures.
+  The table has every side.
+- **"Fan more steps"** is advised only if a higher setting would taper more of them, and deepen the
+  narrowest inner end.
+
+## Strings
+
+They're off at first, and in any design that was saved before there were strings. Switching them on
+moves nothing: the width is clear between them, and they stand outside it.
+
+- **Each flight has one on each side,** from Left 1 and Right 1 at the foot. Its face runs to the turn's
+  inner or outer corner, and is mitred to the next. A side with no length has no string, and the others
+  keep their numbers. The string beside such a side has nothing to be mitred to, and is cut square.
+- **A housing** is wherever a tread's end meets a face, nosing included. Its top is at the step's height,
+  and it's as high as the tread is thick.
+- **A tongue** fills each housing, square to the face. At an inner corner two tongues meet on the mitre.
+  At an outer one they leave a notch, as deep as the housings. A tread's board includes its tongues.
+- **A string's edges** stay at least the margin from every housing, in any direction. On a straight stair
+  they're the closest two parallel lines that do. On any other they bend with the steps, and meet the
+  next string's on the face. From there they run level through an outer mitre. The stair's two ends are
+  cut plumb, and whatever would be below the lower floor is cut off level.
+- **A string's board** is always the rectangle of least area, mitres included.
+- **A string is named** if any of it is in a wall, or else if it rises above the ceiling outside the
+  opening. A half turn's well has to be as wide as two strings. Touching is allowed.
+- Dragged flights cling by the strings' outsides, and the search leaves room for them.
 
 ## The code
 
