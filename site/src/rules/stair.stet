@@ -132,6 +132,20 @@ pub fn Stair.going(self) -> F64 { F64(@steps[0].going) / 1000.0 }
 // Whether one step is long enough to take in a whole turn.
 pub fn Stair.has_long_steps(self) -> Bool { @going() > @course.arc() }
 
+// Whether a wider spread would taper more steps, and deepen the narrowest. Auto has tried them all.
+pub fn Stair.can_fan_more(self) -> Bool {
+  chosen = @design.spread else return false
+  for spread in chosen + 1..=widest_spread {
+    wider = set_out(Design { ..@design, spread })
+    is_deeper = wider.narrowest_step().inner_end() > @narrowest_step().inner_end()
+    if is_deeper and wider.tapered_count() > @tapered_count() { return true }
+  }
+
+  false
+}
+
+fn Stair.tapered_count(self) -> Int { @steps.count(step => step.is_tapered()) }
+
 pub fn Stair.lowest_rise(self) -> Int { @rises.min() else panic("a stair has rises") }
 pub fn Stair.highest_rise(self) -> Int { @rises.max() else panic("a stair has rises") }
 fn Stair.mean_rise(self) -> F64 { F64(@rises.sum()) / F64(@rises.size) }

@@ -28,7 +28,8 @@ pub fn going(stair: Stair) -> Text {
 pub fn describe(fault: Fault, stair: Stair, report: Report) -> (Text, Text) {
   limits = stair.design.limits
   match fault {
-    :steps(flaw, numbers) => ("{steps_are(numbers)} {complaint(flaw, limits)}.", remedy(flaw))
+    :steps(flaw, numbers) =>
+      ("{steps_are(numbers)} {complaint(flaw, limits)}.", remedy(flaw, stair))
     :rise_too_high =>
       ("A rise of {stair.highest_rise()} is over your limit of {limits.rise}.", "Use more rises.")
     :going_too_short => (
@@ -58,10 +59,14 @@ fn complaint(flaw: Flaw, limits: Limits) -> Text {
   }
 }
 
-table remedy(flaw: Flaw) -> Str {
-  :low     => "Bring more of the stair under the opening."
-  :narrow  => "Fan more steps, or lengthen the flights beside the turn."
-  :in_wall => "Move the stair back into the room."
+fn remedy(flaw: Flaw, stair: Stair) -> Text {
+  match flaw {
+    :low => "Bring more of the stair under the opening."
+    :narrow if stair.course.turns.is_empty() => "Lengthen the flight, or use fewer rises."
+    :narrow if stair.can_fan_more() => "Fan more steps, or lengthen the flights beside the turn."
+    :narrow => "Lengthen the flights beside the turn."
+    :in_wall => "Move the stair back into the room."
+  }
 }
 
 expect steps_are([4]) == "Step 4 is"
