@@ -80,6 +80,7 @@
 .board { fill: var(--offcut); stroke: var(--faint) }
 .front { stroke: var(--oak-line); stroke-width: 3.5; stroke-linecap: round }
 .going text { stroke: none }
+.leader { stroke: var(--chalk); stroke-width: 0.6 }
 .drawing .letter { fill: var(--chalk); font-weight: 700 }
 .sheets .dimension { --ink: var(--muted-foreground) }
 

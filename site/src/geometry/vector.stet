@@ -43,3 +43,9 @@ pub fn Segment.gap_to(self, other: Segment) -> F64 {
     min(other.distance_to(@from), other.distance_to(@to)),
   )
 }
+
+// Whether each has an end on either side of the other.
+pub fn Segment.crosses(self, other: Segment) -> Bool {
+  @offset_of(other.from) * @offset_of(other.to) < 0.0
+    and other.offset_of(@from) * other.offset_of(@to) < 0.0
+}

@@ -24,8 +24,8 @@ pub fn path(points: [Vector]) -> Text {
 }
 
 // Lettering that runs along a line, to its left, and is never upside down.
-pub view Caption(line: Segment, words: Str) {
-  live at = line.at(0.5) - line.direction().to_right() * 10.0
+pub view Caption(line: Segment, words: Str, stand_off: F64 = 10.0) {
+  live at = line.at(0.5) - line.direction().to_right() * stand_off
   live slope = line.direction().y.atan2(line.direction().x).to_degrees()
   live degrees = (@slope + 90.5).floor_mod(180.0) - 90.5
 
