@@ -17,6 +17,9 @@ pub type Spread = Int where 0 <= it <= widest_spread
 pub type Nosing = Int where 0 <= it <= 60
 pub type Thickness = Int where 15 <= it <= 100
 pub type Limit = Int where 0 <= it <= 3000
+pub type StringThickness = Int where 35 <= it <= 80
+pub type HousingDepth = Int where 10 <= it <= 25
+pub type Margin = Int where 20 <= it <= 100
 
 pub const widest_spread = 6
 
@@ -34,6 +37,7 @@ pub data Design {
 
   timber: Timber = Timber {},
   limits: Limits = Limits {},
+  strings: Strings = Strings {},
 }
 
 pub data House {
@@ -64,10 +68,21 @@ pub data Limits {
   floor_at_foot: Limit = 700,
 }
 
+// The sizes are kept while the strings are off.
+pub data Strings {
+  is_on: Bool = false,
+  thickness: StringThickness = 50,
+  housing_depth: HousingDepth = 20,
+
+  // The least timber between a housing and its string's top or bottom edge.
+  margin: Margin = 40,
+}
+
 pub Design is Json
 pub House is Json
 pub Timber is Json
 pub Limits is Json
+pub Strings is Json
 
 // The height of the ceiling above the lower floor.
 pub fn House.ceiling(self) -> Int { @floor_height - @floor_thickness }

@@ -1,6 +1,6 @@
 import ./samples { Choices }
 
 test "a design reads back as it was saved" (choices: Choices) {
-  design = choices.design()
+  design = Design { ..choices.design(), strings: choices.strings }
   expect json.decode_strict<Design>(json.encode(design)) == design
 }

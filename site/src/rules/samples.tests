@@ -3,7 +3,7 @@ import random { Rng }
 import ../geometry/polygon { Bounds }
 import ../geometry/vector { Segment, Vector }
 import ./course { Course }
-import ./design { Design, House, Inset, Limits, RiseCount, Spread, Timber, Width, widest_spread }
+import ./design { Design, House, Inset, Limits, RiseCount, Spread, Strings, Timber, Width, widest_spread }
 import ./route { Edge, FlightLength, Hand, Offset, Route }
 import ./stair { Stair, set_out }
 
@@ -37,6 +37,32 @@ pub fn three_winders() -> Design {
   }
 }
 
+// Thirteen goings of 250 and fourteen rises of 200, whose strings just fit the opening.
+pub fn straight_with_strings() -> Design {
+  Design {
+    house: House {
+      floor_height: 2800,
+      floor_thickness: 200,
+      room_x: 5000,
+      room_y: 2000,
+      opening_x: 3500,
+      opening_y: 1000,
+      opening_left: 1000,
+      opening_top: 500,
+    },
+    route: Route(:right, 50, [3250], []),
+    width: 900,
+    rise_count: 14,
+    limits: Limits { rise: 200 },
+    strings: Strings { is_on: true },
+  }
+}
+
+// The first design, moved out from its two walls by a string's thickness.
+pub fn quarter_turn_with_strings() -> Design {
+  Design { route: Route(:right, 50, [1100, 1800], [:right]), strings: Strings { is_on: true } }
+}
+
 // The values that any stair can be made from, for tests to generate.
 pub data Choices {
   house: House,
@@ -51,12 +77,18 @@ pub data Choices {
   spread: Spread?,
   timber: Timber,
   limits: Limits,
+  strings: Strings,
   seed: Int,
 }
 
 // Hardly any of the stairs that the page accepts are like a real one, so a test that calls this is
 // run on one of each kind.
 pub fn Choices.design(self) -> Design { each(@as_chosen(), lifelike(@seed)) }
+
+// The same two stairs, with their strings on.
+pub fn Choices.with_strings(self) -> Design {
+  Design { ..@design(), strings: Strings { ..@strings, is_on: true } }
+}
 
 pub fn Choices.as_chosen(self) -> Design {
   bends = [@second, @third].filter_map(bend => bend)

@@ -13,10 +13,14 @@ fn save_file() {
 }
 
 // Every field of a design has a default, so any JSON object would read as one, with the sample's
-// measurements for those that it lacks. A file has to hold just what saving its design would write.
+// measurements for those that it lacks. A file has to hold just what saving its design would write,
+// except that one from before there were strings says nothing of them.
 fn read_design(text: Str) -> Design? {
   opened = try json.try_decode<Design>(text)
-  if in_order(text) == in_order(json.encode(opened)) { opened } else { none }
+  given = try in_order(text)
+  var whole = try in_order(json.encode(opened))
+  if given.get("strings") is none { _ = whole.remove("strings") }
+  if given == whole { opened } else { none }
 }
 
 fn in_order(text: Str) -> json.Tree? {
@@ -25,14 +29,24 @@ fn in_order(text: Str) -> json.Tree? {
   tree
 }
 
+fn refusal(text: Str) -> Text {
+  notice = "That file isn't a stair that this page saved."
+  _ = json.decode<Design>(text) catch error {
+    if error.path.starts_with("strings.") { return "{notice} {error}." }
+  }
+
+  notice
+}
+
 action open_file(file: File) {
   queue if running
 
-  if await Files.read_text(file) is some(text) and read_design(text) is some(opened) {
+  text = await Files.read_text(file)
+  if text is some(saved) and read_design(saved) is some(opened) {
     workshop.change(it => it = opened)
     toasts.show("The stair is open. Undo brings back the one before.")
   } else {
-    toasts.show("That file isn't a stair that this page saved.", kind: :error)
+    toasts.show(refusal(text else ""), kind: :error)
   }
 }
 

@@ -1,6 +1,7 @@
 import test_tabs { BrowserTab, css, open_tab }
+import ../rules/design { Strings }
 import ../rules/samples { Choices }
-import ./helpers { enter, flights }
+import ./helpers { enter, flights, open_with }
 
 with test_tabs
 
@@ -103,7 +104,7 @@ test "a file that isn't a stair is refused, and the design stays" {
 }
 
 test "a file opens if it's whole, and not if any measurement is missing" (choices: Choices) {
-  design = choices.design()
+  design = Design { ..choices.design(), strings: choices.strings }
   expect read_design(json.encode(design)) == design
 
   // A walking line in the middle, and fanning that's left to the page, are saved as no field.
@@ -111,7 +112,10 @@ test "a file opens if it's whole, and not if any measurement is missing" (choice
   for part in whole.root().entries() {
     var damaged = copy whole
     _ = damaged.remove(part.name)
-    expect read_design(damaged.json()) is none
+
+    // Without any strings, it's a file from before there were any.
+    earlier = Design { ..design, inset: none, spread: none, strings: Strings {} }
+    expect read_design(damaged.json()) == if part.name == "strings" { some(earlier) } else { none }
 
     if part.name is "width" | "rise_count" { continue }
     for field in part.value.entries() {
@@ -137,6 +141,33 @@ test "a file that the first version saved still opens, however it's laid out" {
     }
     """
   expect read_design(saved)?.house.floor_height == 2650
+  expect read_design(saved)?.strings == Strings { is_on: false }
+}
+
+test "a design that the browser kept before there were strings has them off" {
+  var earlier = json.decode<json.Tree>(json.encode(Design { width: 800 }))
+  _ = earlier.remove("strings")
+  tab = open_tab("/")
+  tab.store(:local, "design", earlier.json())
+  tab.reload()
+  tab.click("Stair")
+  expect tab.value("Width") == "800" and not tab.is_checked("Strings")
+  expect tab.count(css(".alert")) == 0
+}
+
+test "a file keeps its strings, and is refused if their housing depth is missing or too deep" {
+  tab = open_with(samples.quarter_turn_with_strings())
+  tab.click("Save")
+  saved = tab.downloads()[0].text()
+
+  other = open_tab("/", browser: "phone")
+  other.click("Stair")
+  open(other, saved.replace(`"housing_depth":20,`, ""))
+  expect other.is_visible("That file isn't a stair that this page saved.")
+  open(other, saved.replace(`"housing_depth":20`, `"housing_depth":26`))
+  expect other.has_text(css("body"), "must be 10 to 25") and not other.is_checked("Strings")
+  open(other, saved)
+  expect other.is_checked("Strings") and flights(other) == ["1100", "1800"]
 }
 
 test "a saved stair that can't be read isn't passed off as the sample" {

@@ -3,7 +3,7 @@
 import icons { Icon }
 import widgets/tabs
 import ../geometry/polygon
-import ../rules/design { Design, House, Limits, widest_spread }
+import ../rules/design { Design, House, Limits, Strings, widest_spread }
 import ../rules/route { Edge, Hand, Route, most_turns }
 import ../workshop { change }
 
@@ -32,6 +32,7 @@ pub view Measurements(design: Design) {
         :stair => {
           <StepFields design={design}/>
           <RouteFields route={design.route}/>
+          <StringFields strings={design.strings}/>
         }
         :limits => <LimitFields limits={design.limits}/>
       }
@@ -250,6 +251,54 @@ view TurnRow(index: Int, hand: Hand, on.remove) {
       for way in Hand.all { <option value={way.name}>{way.name}</option> }
     </select>
   </div>
+}
+
+view StringFields(strings: Strings) {
+  <fieldset>
+    <legend>"What carries the treads"</legend>
+    <label>
+      "Strings"
+      <input
+        type="checkbox"
+        role="switch"
+        checked={strings.is_on}
+        on.change={change(it => it.strings.is_on = checked)}
+      />
+    </label>
+    <label>
+      "String thickness"
+      <input
+        type="number"
+        min="35"
+        max="80"
+        value={strings.thickness}
+        on.change={change(it => it.strings.thickness = value)}
+      />
+    </label>
+    <label>
+      "Housing depth"
+      <input
+        type="number"
+        min="10"
+        max="25"
+        value={strings.housing_depth}
+        on.change={change(it => it.strings.housing_depth = value)}
+      />
+    </label>
+    <label>
+      "Margin"
+      <input
+        type="number"
+        min="20"
+        max="100"
+        value={strings.margin}
+        on.change={change(it => it.strings.margin = value)}
+      />
+    </label>
+    <p class="note">
+      "The width is clear between the strings. The margin is from a housing to the string's edge."
+    </p>
+  </fieldset>
 }
 
 view LimitFields(limits: Limits) {

@@ -135,3 +135,25 @@ test "in any field, Ctrl+Z takes back the entry and no more, whether or not it w
     }
   }
 }
+
+test "the strings are off at first, and are saved and undone like any measurement" {
+  tab = open_tab("/")
+  tab.click("Stair")
+  sizes = ["String thickness", "Housing depth", "Margin"]
+  expect not tab.is_checked("Strings") and sizes.map(size => tab.value(size)) == ["50", "20", "40"]
+
+  tab.click("Strings")
+  for (size, number) in [("String thickness", 60), ("Housing depth", 15), ("Margin", 45)] {
+    enter(tab, size, number)
+  }
+
+  for _ in 0..4 { tab.click("Undo") }
+  expect not tab.is_checked("Strings") and sizes.map(size => tab.value(size)) == ["50", "20", "40"]
+  for _ in 0..4 { tab.click("Redo") }
+  tab.reload()
+  tab.click("Stair")
+  expect tab.is_checked("Strings") and sizes.map(size => tab.value(size)) == ["60", "15", "45"]
+
+  enter(tab, "Housing depth", 26)
+  expect tab.has_text(role(:alert), "25")
+}
