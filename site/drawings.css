@@ -6,6 +6,7 @@
   --oak-tapered: light-dark(#e7c48b, #86693a);
   --oak-shade: light-dark(#c79c5e, #514026);
   --oak-line: light-dark(#6b4a25, #e0c08c);
+  --string: light-dark(#a9783d, #a17d45);
   --offcut: light-dark(#f6efe1, #312b24);
   --masonry: light-dark(#d8d0c3, #4a443d);
   --chalk: light-dark(#1f5f8b, #86c1ea);
@@ -42,6 +43,7 @@
 .tread.selected { fill: var(--chalk-fill) }
 .tread.faulty.selected { fill: color-mix(in srgb, var(--fault-fill) 70%, var(--fault)) }
 .tread.faulty { fill: var(--fault-fill); stroke: var(--fault) }
+.string { fill: var(--string); stroke: var(--oak-line); stroke-width: 0.6 }
 .ceiling { fill: var(--ink); fill-opacity: 0.09; fill-rule: evenodd }
 .opening { stroke: var(--chalk); stroke-width: 2; stroke-dasharray: 9 5 }
 .walking-line { stroke: var(--oak-line); stroke-width: 1.2 }

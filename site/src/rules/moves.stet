@@ -1,8 +1,9 @@
 // What dragging a part of the stair does to its route.
 import ../geometry/polygon
-import ../geometry/vector { Vector }
+import ../geometry/vector { Segment, Vector }
 import ./course { Course }
 import ./design { Design }
+import ./faces { faces_of }
 import ./route { Route }
 
 // A flight moves sideways, a turn takes both its flights with it, and the foot moves lengthwise.
@@ -48,8 +49,7 @@ fn amount(design: Design, index: Int, direction: Vector, shift: Vector, snaps: B
   wanted = shift.dot(direction)
   if not snaps { return polygon.round(wanted) }
 
-  course = Course(design)
-  end = course.across(course.flights[index], course.flights[index].station)
+  end = lower_end(design, index)
   (room, opening) = (design.house.room(), design.house.opening())
   var landings = List<F64>()
   for guide in [room.low, room.high, opening.low, opening.high] {
@@ -60,6 +60,19 @@ fn amount(design: Design, index: Int, direction: Vector, shift: Vector, snaps: B
   nearest = landings.min_by(landing => (landing - wanted).abs())
     else return polygon.round(wanted / F64(grid)) * grid
   polygon.round(nearest)
+}
+
+// The line across a flight's lower end, over the outsides of any strings.
+fn lower_end(design: Design, index: Int) -> Segment {
+  course = Course(design)
+  var end = course.across(course.flights[index], course.flights[index].station)
+  for face in faces_of(design, course) {
+    if face.name.flight != index + 1 { continue }
+    string = face.outward() * F64(design.strings.thickness)
+    if face.name.side == :left { end.from += string } else { end.to += string }
+  }
+
+  end
 }
 
 // Moves a flight to its right, while its neighbors stretch or shrink to stay where they are. It

@@ -20,6 +20,15 @@ test "a flight clings to a wall, and lands exactly on the opening's edge" {
   expect after(:flight(1), 0.0, 680.0, design: design) == [703, 447, 1850]
 }
 
+test "with strings, a flight clings by their outsides, and the foot by its own edge" {
+  var design = Design {}
+  design.strings.is_on = true
+  expect after(:flight(1), 0.0, 40.0, design: design) == [50, 1100, 1850]
+  expect after(:turn(0), 25.0, 25.0, design: design) == [50, 1100, 1800]
+  expect after(:flight(1), 0.0, 675.0, design: design) == [650, 500, 1850]
+  expect after(:foot, 0.0, 880.0, design: design) == [0, 2050, 1850]
+}
+
 test "a flight stops once the one above it is used up" {
   design = Design { route: Route(:right, 0, [900, 200, 400], [:right, :right]) }
   expect after(:flight(1), 700.0, 0.0, design: design) == [0, 500, 200, 0]

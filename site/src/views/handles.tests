@@ -36,6 +36,17 @@ test "a flight is dragged by its steps, and is checked on the way" {
   expect tab.texts(css("#step-14 header p")) == ["850 × 212 × 40"]
 }
 
+test "a flight that's dragged 40 from the wall clings to it by its string" {
+  tab = open_tab("/")
+  tab.click("Stair")
+  tab.click("Strings")
+  point_at(tab, 2300.0, 200.0)
+  tab.pointer_down()
+  point_at(tab, 2300.0, 240.0)
+  tab.pointer_up()
+  expect tab.value("Along that edge") == "50" and flights(tab) == ["1100", "1850"]
+}
+
 test "a turn that's dragged into the wall has its steps named" {
   tab = open_tab("/")
   point_at(tab, 0.0, 0.0)

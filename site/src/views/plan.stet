@@ -4,6 +4,7 @@ import ../geometry/vector { Vector }
 import ../gesture
 import ../rules/course { Course }
 import ../rules/design { House }
+import ../rules/faces { faces_of }
 import ../rules/moves
 import ../rules/stair { Stair }
 import ../workshop
@@ -50,6 +51,7 @@ pub view Plan(stair: Stair) {
         />
       }
       <g class="overlay">
+        <Footprints stair={stair} frame={@frame}/>
         <Ceiling house={@house} frame={@frame}/>
         <WalkingLine stair={stair} frame={@frame}/>
         <StepNumbers stair={stair} frame={@frame}/>
@@ -70,6 +72,16 @@ pub view Walls(room: Bounds, frame: Frame) {
   live outside = Bounds { low: room.low - @thickness, high: room.high + @thickness }
 
   <path class="masonry" d="{frame.shape(@outside.corners())} {frame.shape(room.corners())}"/>
+}
+
+pub view Footprints(stair: Stair, frame: Frame) {
+  for face in faces_of(stair.design, stair.course) {
+    <path
+      class="string"
+      data-string={face.name.text()}
+      d={frame.shape(face.footprint(stair.design.strings.thickness))}
+    />
+  }
 }
 
 pub view Ceiling(house: House, frame: Frame) {

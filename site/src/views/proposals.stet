@@ -6,7 +6,7 @@ import ../rules/design { Design }
 import ../rules/fitting { Proposal }
 import ../rules/route { Hand }
 import ./drafting { Frame }
-import ./plan { Ceiling, WalkingLine, Walls }
+import ./plan { Ceiling, Footprints, WalkingLine, Walls }
 import ./wording
 
 // If fewer stairs than this fit, the nearest misses make up the number.
@@ -66,6 +66,7 @@ view Choice(proposal: Proposal, ...button) {
           d={@frame.shape(step.outline)}
         />
       }
+      <Footprints stair={@stair} frame={@frame}/>
       <Ceiling house={@stair.design.house} frame={@frame}/>
       <WalkingLine stair={@stair} frame={@frame}/>
     </svg>
