@@ -2,6 +2,7 @@
 import fields
 import ../geometry/polygon { Bounds }
 import ../geometry/vector { Segment, Vector }
+import ./housings
 import ./stair { Stair, Step }
 
 // Beyond this, a step in a tight half turn can curl back to its own front edge's line.
@@ -16,7 +17,7 @@ pub data Tread { key number: Int, board: Board, corners: List<Vector> }
 pub fn treads(stair: Stair) -> List<Tread> { stair.steps.map(step => tread(stair, step)) }
 
 fn tread(stair: Stair, step: Step) -> Tread {
-  corners = polygon.tidy(cut_outline(stair, step))
+  corners = polygon.tidy(housings.with_tongues(stair, step, cut_outline(stair, step)))
   front = step.front.direction()
   board = if stair.design.timber.is_grain_along_front {
     board_along(corners, front)
@@ -29,7 +30,7 @@ fn tread(stair: Stair, step: Step) -> Tread {
 
 // What's seen of the step, and the strip of it that lies under the next one's nosing. The top step
 // has no such strip, since it stops against the opening's edge.
-fn cut_outline(stair: Stair, step: Step) -> List<Vector> {
+pub fn cut_outline(stair: Stair, step: Step) -> List<Vector> {
   if stair.design.timber.nosing == 0 { return step.outline }
   above = stair.steps.get(step.number) else return step.outline
   strip = nosing_of(stair, above)
@@ -99,7 +100,13 @@ pub fn Board.place(self, point: Vector) -> Vector { point.seen_along(@grain) - @
 pub data Mark { key letter: Text, along: Int, up: Int, to_next: Int, degrees: F64 }
 pub Mark is fields.Fields
 
-pub fn letter(corner: Int) -> Text { "{Char('A' + u8(corner))}" }
+// After Z come AA, AB and so on.
+pub fn letter(corner: Int) -> Text {
+  last = "{Char('A' + u8(corner % 26))}"
+  if corner < 26 { last } else { letter(corner / 26 - 1) + last }
+}
+
+expect [0, 25, 26, 27, 52].map(letter) == ["A", "Z", "AA", "AB", "BA"]
 
 pub fn Tread.marks(self) -> List<Mark> {
   sides = polygon.sides(@corners)

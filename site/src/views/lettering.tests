@@ -1,5 +1,5 @@
 import test_tabs { BrowserTab, css }
-import ../rules/design { Design }
+import ../rules/design { Design, Strings }
 import ../rules/samples
 import ../rules/stair { set_out }
 import ../rules/survey
@@ -65,8 +65,11 @@ fn boxes(labels: [Label]) -> List<List<Vector>> {
   labels.map(label => inked(label.words, label.spine.at(0.5), label.spine.direction()))
 }
 
-test "every tread's letters and figures are clear of its lines, and of each other" (seed: Int) {
-  for tread in boards.treads(set_out(samples.lifelike(seed))) {
+test "every tread's letters and figures are clear of its lines, and of each other" (
+  seed: Int,
+  strings: Strings,
+) {
+  for tread in boards.treads(set_out(Design { ..samples.lifelike(seed), strings })) {
     frame = Frame(tread.board.bounds(), Vector(400.0, 230.0), 30.0)
     edges = tread.board.bounds().corners().map(corner => frame.place(corner))
     (letters, figures) = arrange(tread.corners, frame, Vector(420.0, 250.0), board_lines(edges))

@@ -24,7 +24,12 @@ pub view StepSheets(stair: Stair, report: Report, treads: List<Tread>) {
       <h2>"The steps, one by one"</h2>
       <p class="note">
         "Each lies top side up on its board. The heavy line is its front edge, and the dashed one is where the next step's front edge falls. "
-        "Mark each corner along from the board's left end, and up from its bottom edge. Sizes are finished, so add your own for sawing and for housings."
+        "Mark each corner along from the board's left end, and up from its bottom edge. "
+        if stair.design.strings.is_on {
+          "Sizes are finished and include the tongues, so add your own only for sawing."
+        } else {
+          "Sizes are finished, so add your own for sawing and for housings."
+        }
       </p>
     </header>
     for tread in treads {

@@ -58,3 +58,10 @@ test "a template can be laid on its step in the plan, without turning it over" (
     }
   }
 }
+
+test "a housed tread's drawing and template have its tongues" with test_tabs {
+  tab = open_with(samples.straight_with_strings())
+  expect tab.texts(test_tabs.css("#step-1 .sides text")) == ["940", "280", "940", "280"]
+  tab.click("Full-size template of step 1")
+  expect tab.downloads()[0].text().contains(`d="M 0 280 L 940 280 L 940 0 L 0 0 Z" stroke="black"`)
+}
