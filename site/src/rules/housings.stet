@@ -9,6 +9,9 @@ import ./stair { Stair, Step }
 // An edge that's up to a hair past a corner counts as being at it, so this has to be more.
 const touch = 2.0 * polygon.hair
 
+// An end that's shorter than this is a sharp tip. Any longer one has its two ends clearly apart.
+const shortest = 0.05
+
 // Its top and bottom are heights above the lower floor. Its start and end are measured level, from
 // the lower end of its string's face.
 pub data Housing {
@@ -30,9 +33,11 @@ pub fn housing(stair: Stair, step: Step, outline: [Vector], face: Face) -> Housi
   line = Segment(face.at(0.0), face.at(face.length))
   ends = polygon.sides(outline).filter(side => is_on(line, side.from) and is_on(line, side.to))
   places = ends.flat_map(side => [face.along(side.from), face.along(side.to)])
-  (from, to) = (max(try places.min(), 0.0), min(try places.max(), face.length))
-  if to - from <= touch { return none }
+  (first, last) = (try places.min(), try places.max())
+  if last - first < shortest { return none }
 
+  from = if first <= touch { 0.0 } else { first }
+  to = if last >= face.length - touch { face.length } else { last }
   Housing {
     string: face.name,
     step: step.number,
@@ -41,6 +46,12 @@ pub fn housing(stair: Stair, step: Step, outline: [Vector], face: Face) -> Housi
     start: polygon.round(from * 1000.0),
     end: polygon.round(to * 1000.0),
   }
+}
+
+// It's anticlockwise from its bottom front corner, with x along the face and y above the floor.
+pub fn Housing.outline(self) -> List<Vector> {
+  (top, bottom) = (F64(@top), F64(@bottom))
+  [Vector(@from(), bottom), Vector(@to(), bottom), Vector(@to(), top), Vector(@from(), top)]
 }
 
 fn is_on(line: Segment, point: Vector) -> Bool { line.distance_to(point) <= touch }
@@ -64,7 +75,7 @@ pub fn with_tongues(stair: Stair, step: Step, outline: [Vector]) -> List<Vector>
     // Two tongues that meet on an inner mitre are one piece, with no cut between them.
     if face.lower == :inner_mitre
         and housed.has(Name { ..face.name, flight: face.name.flight - 1 }) {
-      corners.retain(corner => (corner - face.start).length() > touch)
+      corners.retain(corner => (corner - face.start).length() > polygon.hair)
     }
 
     housed.push(face.name)

@@ -64,6 +64,20 @@ test "a front edge that's in line with a face isn't housed" {
   expect_tongues(design)
 }
 
+test "a tread whose end only just begins before an inner corner keeps its shape" {
+  // Step 4 meets Right 1 for a fiftieth of a millimeter.
+  design = Design {
+    route: Route(:left, 0, [2, 100, 0], [:right, :left]),
+    width: 1482,
+    rise_count: 30,
+    spread: 0,
+    timber: Timber { nosing: 1 },
+    strings: Strings { is_on: true },
+  }
+
+  expect_tongues(design)
+}
+
 test "every tread's end has its housing and a tongue that fills it, and no more" (
   choices: Choices,
 ) {
@@ -94,8 +108,11 @@ fn expect_tongues(design: Design) {
       slot = slots.first_where(it => it.string == face.name)
       (from, to) = (slot?.from() else 0.0, slot?.to() else 0.0)
       for along in places_along(face, from, to) {
+        // An end that's under a twentieth of a millimeter long is a tip, and has no housing.
         is_housed = from < along < to
-        expect survey.is_inside(outline, face.at(along, depth: -1e-6)) == is_housed
+        meets =
+          [-0.03, 0.03].all(off => survey.is_inside(outline, face.at(along + off, depth: -1e-6)))
+        expect meets == is_housed
         for deep in [0.3, depth / 2.0, depth - 0.3, depth + 0.3] {
           room = room_to_mitres(face, along)
           if deep > room - 0.1 { continue }
@@ -109,8 +126,9 @@ fn expect_tongues(design: Design) {
       }
     }
 
+    // A corner that's within touch of a face's end is moved onto it.
     gain = polygon.area(cut.corners) - polygon.area(bare.corners)
-    expect gain.is_near(tongue_area, 25.0 + tongue_area / 1000.0)
+    expect gain.is_near(tongue_area, touch * survey.sides(outline).sum(side => side.length()))
     expect cut.corners.all(corner => cut.board.bounds().overshoot(corner) < 0.1)
 
     // No cut doubles back on itself.
