@@ -1,0 +1,48 @@
+import ./polygon
+
+fn rounded(line: [Vector]) -> List<(Int, Int)> {
+  line.map(point => (polygon.round(point.x), polygon.round(point.y)))
+}
+
+test "points that are nearly in line get one straight piece, which clears the highest" {
+  points = [Vector(0.0, 0.0), Vector(400.0, 302.5), Vector(800.0, 600.0)]
+
+  // The middle one is 2 above the others' line.
+  expect rounded(over(points, 48.0)) == [(-30, 40), (770, 640)]
+  expect rounded(under(points, 50.0)) == [(30, -40), (830, 560)]
+}
+
+test "an incline is level beyond its ends" {
+  line = [Vector(0.0, 10.0), Vector(100.0, 60.0)]
+  expect rounded(between(line, -20.0, 40.0)) == [(-20, 10), (0, 10), (40, 30)]
+  expect height_at(line, 150.0) == 60.0
+}
+
+table Stride | run: F64 {
+  nothing    | 0.0
+  tiny       | 0.7
+  short      | 9.0
+  narrow     | 45.0
+  usual      | 260.0
+  long       | 2000.0
+}
+
+test "an incline keeps its margin, however its points bend" (
+  strides: List<(Stride, u8)>,
+  extra: u8,
+) {
+  var points: List<Vector> = [Vector {}]
+  for (stride, rise) in strides + [(Stride.usual, u8(150))] {
+    points.push(points[points.size - 1] + Vector(stride.run, 33.0 + F64(rise)))
+  }
+
+  margin = 20.0 + F64(extra % 81)
+  line = over(points, margin)
+  pieces = polygon.sides(line)[..line.size - 1]
+  expect pieces.all(piece => piece.to.x >= piece.from.x and piece.to.y >= piece.from.y)
+  for point in points {
+    gap = pieces.map(piece => piece.distance_to(point)).min() else panic("it has a piece")
+    expect height_at(line, point.x) > point.y
+    expect margin - 1e-6 <= gap <= 1.42 * (margin + 2.0 * slack)
+  }
+}

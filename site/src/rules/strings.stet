@@ -1,0 +1,115 @@
+// Develops each string: its housings, and the top and bottom edges that follow them.
+//
+// A point on a string has x along its face, from the lower end, and y above the lower floor.
+import ../geometry/incline
+import ../geometry/polygon
+import ../geometry/vector { Vector }
+import ./boards
+import ./faces { Face, faces_of }
+import ./housings { Housing }
+import ./route { Hand }
+import ./stair { Stair }
+
+// How far a top edge is worked out past the head. It's more than any margin can bring it back.
+const run_on = 300.0
+
+// Its edges run the length of its face. The bottom one may begin below the floor.
+pub data String { face: Face, housings: List<Housing>, top: List<Vector>, bottom: List<Vector> }
+
+// One side of the stair, unrolled as if its faces were in one plane, so that its strings' edges
+// meet.
+data Side { top: List<Vector>, bottom: List<Vector> }
+
+pub fn develop(stair: Stair) -> List<String> {
+  faces = faces_of(stair.design, stair.course)
+  if faces.is_empty() { return [] }
+
+  outlines = stair.steps.map(step => boards.cut_outline(stair, step))
+  housed = faces.map(face => String {
+    face,
+    housings: stair.steps.filter_map(
+      step => housings.housing(stair, step, outlines[step.number - 1], face)
+    ),
+    top: [],
+    bottom: [],
+  })
+
+  (left, right) = (unroll(stair, housed, :left), unroll(stair, housed, :right))
+  housed.map(string => {
+    side = if string.face.name.side == :left { left } else { right }
+    String {
+      ..string,
+      top: part_on(string.face, side.top),
+      bottom: part_on(string.face, side.bottom),
+    }
+  })
+}
+
+fn part_on(face: Face, edge: [Vector]) -> List<Vector> {
+  lower_end = Vector(face.from_foot, 0.0)
+  incline.between(edge.map(point => point - lower_end), 0.0, face.length)
+}
+
+fn unroll(stair: Stair, strings: [String], hand: Hand) -> Side {
+  own = strings.filter(string => string.face.name.side == hand)
+  if own.is_empty() { return Side { top: [], bottom: [] } }
+
+  // A tread's top front corner is the nearest to the top edge, and its bottom back corner to the
+  // bottom one. If it goes round a turn, they're in different strings. A side that
+  // only the treads' tips meet has none of either.
+  var fronts = List<Vector>(), backs = List<Vector>()
+  for step in stair.steps {
+    corners = own.flat_map(string => unrolled_corners(string, step.number))
+    if corners.is_empty() { continue }
+    fronts.push(corners[0])
+    backs.push(corners[corners.size - 1])
+  }
+
+  length = own.sum(string => string.face.length)
+  if stair.course.turns.is_empty() {
+    (top, bottom) = incline.parallels(fronts, backs, F64(stair.design.strings.margin), length)
+    return Side { top, bottom }
+  }
+
+  Side { top: top_edge(stair, fronts, length), bottom: bottom_edge(stair, backs, length) }
+}
+
+// The top front and bottom back corners of a step's housing, if it has one in this string.
+fn unrolled_corners(string: String, step: Int) -> List<Vector> {
+  housing = string.housings.first_where(it => it.step == step) else return []
+  [
+    Vector(string.face.from_foot + housing.from(), F64(housing.top)),
+    Vector(string.face.from_foot + housing.to(), F64(housing.bottom)),
+  ]
+}
+
+// It follows the upper floor's edge as it would another step's, and runs on past it, so that the
+// string ends without a kink. After a very narrow step it eases off, or it would shoot up.
+fn top_edge(stair: Stair, take fronts: List<Vector>, length: F64) -> List<Vector> {
+  if fronts.is_empty() { fronts.push(Vector {}) }
+  head = Vector(length, F64(stair.design.house.floor_height))
+  run = max(length - fronts[fronts.size - 1].x, stair.going() / 2.0)
+  beyond = head + Vector(run, F64(stair.rises[stair.steps.size])) * (run_on / run)
+  fronts[0].x = 0.0
+  incline.over(fronts + [head, beyond], F64(stair.design.strings.margin))
+}
+
+// It begins under the floor, as if that were a tread, so that the string stands on it. The top
+// tread is taken to have a nosing's strip like the rest, or the edge would turn up at the very end.
+fn bottom_edge(stair: Stair, take backs: List<Vector>, length: F64) -> List<Vector> {
+  timber = stair.design.timber
+  if backs.is_empty() { backs.push(Vector {}) }
+  floor = Vector(min(F64(timber.nosing), backs[0].x), -F64(timber.thickness))
+  backs[backs.size - 1].x = length + F64(timber.nosing)
+  incline.under([floor] + backs, F64(stair.design.strings.margin))
+}
+
+// The string as it's sawn out, anticlockwise from the bottom of its lower end. Through an outer
+// mitre its edges run level, and so meet the next string's all the way to the back.
+pub fn String.outline(self, thickness: Int) -> List<Vector> {
+  from = -max(0.0, @face.lower.overrun) * F64(thickness)
+  to = @face.length + max(0.0, @face.upper.overrun) * F64(thickness)
+  (top, bottom) = (incline.between(@top, from, to), incline.between(@bottom, from, to))
+  corners = polygon.clip(top[..1] + bottom + top[1..].reversed(), point => point.y)
+  polygon.tidy(corners[1..] + corners[..1])
+}
