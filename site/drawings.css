@@ -44,6 +44,7 @@
 .tread.faulty.selected { fill: color-mix(in srgb, var(--fault-fill) 70%, var(--fault)) }
 .tread.faulty { fill: var(--fault-fill); stroke: var(--fault) }
 .string { fill: var(--string); stroke: var(--oak-line); stroke-width: 0.6 }
+.string.faulty { --string: var(--fault); stroke: var(--fault) }
 .ceiling { fill: var(--ink); fill-opacity: 0.09; fill-rule: evenodd }
 .opening { stroke: var(--chalk); stroke-width: 2; stroke-dasharray: 9 5 }
 .walking-line { stroke: var(--oak-line); stroke-width: 1.2 }

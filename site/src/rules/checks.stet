@@ -1,8 +1,11 @@
 // Holds a stair up against the builder's limits.
 import ../geometry/polygon
+import ./clashes { Clash, clash_of }
 import ./design { Limits }
+import ./faces { Name }
 import ./headroom
 import ./stair { Stair, Step }
+import ./strings
 
 // What's measured on a step, in millimeters. Each figure is rounded toward the worse side.
 pub data Reading {
@@ -20,6 +23,8 @@ pub type Flaw = low | narrow | in_wall
 
 pub type Fault =
   | steps(flaw: Flaw, numbers: List<Int>)
+  | strings(clash: Clash, names: List<Name>)
+  | well_too_narrow
   | rise_too_high
   | going_too_short
   | foot_too_near_wall
@@ -82,7 +87,9 @@ pub fn inspect(stair: Stair) -> Report {
 
   readings = stair.steps.map(step => measure(stair, step))
   floor_at_foot = floor_in_front(stair)
-  faults = step_faults(readings, stair.design.limits) + stair_faults(stair, floor_at_foot)
+  faults = step_faults(readings, stair.design.limits)
+    + string_faults(stair)
+    + stair_faults(stair, floor_at_foot)
   Report { readings, floor_at_foot, faults }
 }
 
@@ -147,6 +154,18 @@ fn step_faults(readings: [Reading], limits: Limits) -> List<Fault> {
   faults
 }
 
+fn string_faults(stair: Stair) -> List<Fault> {
+  found = strings.develop(stair).map(string => (string.face.name, clash_of(stair.design, string)))
+  var faults = List<Fault>()
+  for clash in Clash.all {
+    names = found.filter(it => it.1 == clash).map(it => it.0)
+    if not names.is_empty() { faults.push(:strings(clash, names)) }
+  }
+
+  if clashes.is_well_too_narrow(stair.design) { faults.push(:well_too_narrow) }
+  faults
+}
+
 fn stair_faults(stair: Stair, floor_at_foot: Int) -> List<Fault> {
   (house, limits) = (stair.design.house, stair.design.limits)
   var faults = List<Fault>()
@@ -170,6 +189,14 @@ pub fn Report.names_any(self, flaw: Flaw) -> Bool {
 }
 
 pub fn Report.names_step(self, number: Int) -> Bool { Flaw.all.any(flaw => @names(flaw, number)) }
+
+pub fn Report.clash(self, string: Name) -> Clash? {
+  for fault in @faults {
+    if fault is :strings(clash, names) and names.has(string) { return clash }
+  }
+
+  none
+}
 
 // The step that has the least headroom, if any of them is under the ceiling.
 pub fn Report.lowest(self) -> Reading? {

@@ -100,3 +100,6 @@ pub fn House.opening(self) -> Bounds {
 pub fn Design.walking_inset(self) -> F64 {
   if @route.has_inner_edge() and @inset is some(inset) { F64(inset) } else { F64(@width) / 2.0 }
 }
+
+// How much room the stair takes on each side, outside its width.
+pub fn Design.string_room(self) -> Int { if @strings.is_on { @strings.thickness } else { 0 } }

@@ -37,7 +37,7 @@ pub fn cover(stair: Stair, step: Step) -> Cover? {
   opening = stair.design.house.opening()
   var fractions = List<F64>()
   for edge in Edge.all {
-    beyond = polygon.clip(step.outline, point => past(opening, edge, point) - graze)
+    beyond = part_beyond(opening, edge, step.outline)
     fractions.extend(beyond.map(corner => progress(step, corner)))
   }
 
@@ -71,6 +71,11 @@ fn walked_under_ceiling(stair: Stair, step: Step) -> F64? {
 fn has_ceiling(stair: Stair, step: Step, fraction: F64) -> Bool {
   place = stair.course.walking_point(step.station_at(fraction))
   stair.design.house.opening().overshoot(place) >= graze
+}
+
+// The part of an outline that has ceiling over it, on one side of the opening.
+pub fn part_beyond(opening: Bounds, edge: Edge, outline: [Vector]) -> List<Vector> {
+  polygon.clip(outline, point => past(opening, edge, point) - graze)
 }
 
 fn past(opening: Bounds, edge: Edge, point: Vector) -> F64 {

@@ -66,6 +66,8 @@ pub fn Route.new(arrival: Edge, offset: Int, lengths: [Int], turns: [Hand]) -> R
 
 pub fn Route.has_inner_edge(self) -> Bool { @turns.has(:left) != @turns.has(:right) }
 
+pub fn Route.is_half_turn(self) -> Bool { @turns.size == 2 and @has_inner_edge() }
+
 // The direction in which this edge faces out of the opening.
 pub table Edge.outward(self) -> Vector {
   :top    => Vector(0.0, -1.0)

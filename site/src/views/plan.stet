@@ -2,6 +2,7 @@
 import ../geometry/polygon { Bounds }
 import ../geometry/vector { Vector }
 import ../gesture
+import ../rules/checks { Report }
 import ../rules/course { Course }
 import ../rules/design { House }
 import ../rules/faces { faces_of }
@@ -51,7 +52,7 @@ pub view Plan(stair: Stair) {
         />
       }
       <g class="overlay">
-        <Footprints stair={stair} frame={@frame}/>
+        <Footprints stair={stair} report={workshop.report} frame={@frame}/>
         <Ceiling house={@house} frame={@frame}/>
         <WalkingLine stair={stair} frame={@frame}/>
         <StepNumbers stair={stair} frame={@frame}/>
@@ -74,10 +75,11 @@ pub view Walls(room: Bounds, frame: Frame) {
   <path class="masonry" d="{frame.shape(@outside.corners())} {frame.shape(room.corners())}"/>
 }
 
-pub view Footprints(stair: Stair, frame: Frame) {
+pub view Footprints(stair: Stair, report: Report, frame: Frame) {
   for face in faces_of(stair.design, stair.course) {
     <path
       class="string"
+      class.faulty={report.clash(face.name) is not none}
       data-string={face.name.text()}
       d={frame.shape(face.footprint(stair.design.strings.thickness))}
     />

@@ -66,7 +66,7 @@ view Choice(proposal: Proposal, ...button) {
           d={@frame.shape(step.outline)}
         />
       }
-      <Footprints stair={@stair} frame={@frame}/>
+      <Footprints stair={@stair} report={proposal.report} frame={@frame}/>
       <Ceiling house={@stair.design.house} frame={@frame}/>
       <WalkingLine stair={@stair} frame={@frame}/>
     </svg>

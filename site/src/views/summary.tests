@@ -1,4 +1,6 @@
 import test_tabs { css, open_tab }
+import ../rules/design { Design }
+import ../rules/route { Route }
 import ../rules/samples
 import ./helpers { enter, open_with, verdict }
 
@@ -62,4 +64,39 @@ test "a stair that's all under the opening has no least headroom" {
 test "a straight stair's figures are round numbers" {
   tab = open_with(samples.straight())
   expect tab.texts(css(".amount")) == ["200", "250.0", "1720", "250", "650", "38.7°"]
+}
+
+test "a straight stair's strings just fit the opening, and a millimeter over, one is named" {
+  tab = open_with(samples.straight_with_strings())
+  expect verdict(tab) == ["It fits."]
+  tab.click("Stair")
+  enter(tab, "Along that edge", 49)
+  expect verdict(tab) == ["Left 1 strikes the upper floor."]
+  expect tab.attribute(css("#plan .string.faulty"), "data-string") == "Left 1"
+  tab.click("Strings")
+  expect verdict(tab) == ["It fits."]
+}
+
+test "the first stair's figures stay as they were with strings, but two of those are in the wall" {
+  tab = open_tab("/")
+  before = tab.texts(css(".amount"))
+  tab.click("Stair")
+  tab.click("Strings")
+  expect verdict(tab) == ["Left 1 and Left 2 are in the wall."]
+  expect tab.texts(css(".amount")) == before and before[1..4] == ["261.9", "2029", "110"]
+
+  for (field, length) in [("Along that edge", 50), ("Flight 1", 1100), ("Flight 2", 1800)] {
+    enter(tab, field, length)
+  }
+
+  expect verdict(tab) == ["It fits."] and tab.texts(css(".amount"))[1] == "254.8"
+}
+
+test "a well of 100 takes two strings of 50, and not of 51" {
+  route = Route(:right, 0, [850, 100, 1600], [:right, :right])
+  tab = open_with(Design { ..samples.quarter_turn_with_strings(), route })
+  expect not verdict(tab).any(it => it.contains("well"))
+  tab.click("Stair")
+  enter(tab, "String thickness", 51)
+  expect verdict(tab).has("The well of 100 is too narrow for two strings of 51.")
 }

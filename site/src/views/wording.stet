@@ -1,6 +1,7 @@
 // Puts a stair's figures and faults into words.
 import ../rules/checks { Fault, Flaw, Report }
 import ../rules/design { Limits }
+import ../rules/faces { Name }
 import ../rules/stair { Stair }
 
 // Such as "7 × 185 + 8 × 186 = 2783".
@@ -30,6 +31,18 @@ pub fn describe(fault: Fault, stair: Stair, report: Report) -> (Text, Text) {
   match fault {
     :steps(flaw, numbers) =>
       ("{steps_are(numbers)} {complaint(flaw, limits)}.", remedy(flaw, stair))
+    :strings(:wall, names) => (
+      "{strings_do(names, "is", "are")} in the wall.",
+      "Move the stair out from the wall, to leave room for its strings.",
+    )
+    :strings(:upper_floor, names) => (
+      "{strings_do(names, "strikes", "strike")} the upper floor.",
+      "Bring the stair further inside the opening, to leave room for its strings.",
+    )
+    :well_too_narrow => (
+      "The well of {stair.design.route.flights[1]} is too narrow for two strings of {stair.design.strings.thickness}.",
+      "Lengthen flight 2, or use thinner strings.",
+    )
     :rise_too_high =>
       ("A rise of {stair.highest_rise()} is over your limit of {limits.rise}.", "Use more rises.")
     :going_too_short => (
@@ -46,9 +59,18 @@ pub fn describe(fault: Fault, stair: Stair, report: Report) -> (Text, Text) {
 }
 
 fn steps_are(numbers: [Int]) -> Text {
-  last = numbers[numbers.size - 1]
-  others = numbers[..numbers.size - 1].map(number => "{number}").join(", ")
-  if others.is_empty() { "Step {last} is" } else { "Steps {others} and {last} are" }
+  steps = listed(numbers.map(number => "{number}"))
+  if numbers.size == 1 { "Step {steps} is" } else { "Steps {steps} are" }
+}
+
+// Their names, and whichever of two verbs agrees with them.
+fn strings_do(names: [Name], one: Str, several: Str) -> Text {
+  listed(names.map(name => name.text())) + " " + if names.size == 1 { one } else { several }
+}
+
+fn listed(items: [Text]) -> Text {
+  (others, last) = (items[..items.size - 1].join(", "), items[items.size - 1])
+  if others.is_empty() { last } else { "{others} and {last}" }
 }
 
 fn complaint(flaw: Flaw, limits: Limits) -> Text {
