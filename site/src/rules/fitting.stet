@@ -76,7 +76,8 @@ fn slopes(design: Design) -> List<(RiseCount, Int)> {
 fn placings(design: Design, turns: [Hand]) -> List<Route> {
   edge = design.route.arrival
   spare = polygon.round(design.house.opening().extent().dot(edge.along())) - design.width
-  offsets: List<Int> = if spare == 0 { [0] } else { [0, spare] }
+  (near, far) = (design.string_room(), spare - design.string_room())
+  offsets: List<Int> = if near == far { [near] } else { [near, far] }
   var routes = offsets.map(offset => Route(edge, offset, List.filled(turns.size + 1, 0), turns))
   for index in reverse 1..=turns.size {
     routes = routes.flat_map(route => stretches(Design { ..design, route }, index))
@@ -86,17 +87,24 @@ fn placings(design: Design, turns: [Hand]) -> List<Route> {
 }
 
 // A flight may be short, or long enough to put the turn below it against the opening's edge or the
-// wall.
+// wall, with its string.
 fn stretches(design: Design, index: Int) -> List<Route> {
-  flight = Course(design).flights[index]
-  to_edge = length_to(design.house.opening(), flight, design.width)
-  to_wall = length_to(design.house.room(), flight, design.width)
+  (flight, width) = (Course(design).flights[index], design.width + design.string_room())
+  to_edge = length_to(design.house.opening(), flight, width)
+  to_wall = length_to(design.house.room(), flight, width)
   var routes = List<Route>()
   for length in Set.of([to_edge, to_wall, to_edge * 2 / 3, 600, 250, 0]) {
-    if length <= to_wall { routes.push(design.route.with_flight(index, length)) }
+    if length > to_wall { continue }
+    routes.push(design.route.with_flight(index, max(length, shortest_with_strings(design, index))))
   }
 
   routes
+}
+
+// The inner string below the top turn has to stand in the opening, and a well has to take two.
+fn shortest_with_strings(design: Design, index: Int) -> Int {
+  if index == design.route.turns.size { return design.string_room() }
+  if design.route.is_half_turn() { 2 * design.string_room() } else { 0 }
 }
 
 fn length_to(box: Bounds, flight: Flight, width: Int) -> Int {
@@ -121,6 +129,10 @@ fn shortfall(stair: Stair, report: Report) -> Int {
   for reading in report.readings {
     total += reading.past_wall + max(0, limits.inner_end - reading.inner_end)
     if reading.headroom is some(height) { total += max(0, limits.headroom - height) }
+  }
+
+  for fault in report.faults {
+    if fault is :strings(_, names) { total += names.size * stair.design.strings.thickness }
   }
 
   total

@@ -1,4 +1,4 @@
-import ./design { House, Limits }
+import ./design { House, Limits, Strings }
 import ./samples
 
 fn best(design: Design) -> Proposal { propose(design)[0] }
@@ -87,4 +87,30 @@ test "if the builder's own stair fits, the search finds that its shape fits" {
     .filter(proposal => proposal.report.fits())
     .map(proposal => proposal.stair.design.route.turns)
   expect shapes_that_fit.has(design.route.turns) or not checks.inspect(set_out(design)).fits()
+}
+
+test "the search leaves just enough room for strings, against the walls and in a well" {
+  thickness = each(35, 50, 80)
+  strings = Strings { is_on: true, thickness }
+  quarter = best(Design { strings })
+  route = quarter.stair.design.route
+  expect quarter.report.fits() and quarter.stair.design.strings == strings
+  expect route.offset == thickness and route.flights[route.turns.size] == 2700 - 850 - thickness
+
+  // This is as wide as two flights, their outer strings and the narrowest well that takes two more.
+  across = 2 * 850 + 2 * thickness + max(100, 2 * thickness)
+  house = House { room_x: 3400, room_y: across, opening_x: 2400, opening_y: across }
+  half = best(Design { house, strings, limits: Limits { inner_end: 90 } })
+  expect half.report.fits() and half.stair.design.route.is_half_turn()
+}
+
+test "a straight stair is found in an opening that's just wide enough for its strings" {
+  var moved = samples.straight_with_strings()
+  moved.route.offset = 0
+  expect best(moved).report.fits() and best(moved).stair.design.route.offset == 50
+}
+
+test "with the thickest strings, even the smallest house gets a stair of every shape" {
+  house = House { room_x: 500, room_y: 500, opening_x: 500, opening_y: 500 }
+  expect propose(Design { house, strings: Strings { is_on: true, thickness: 80 } }).size == 7
 }

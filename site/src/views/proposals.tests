@@ -29,3 +29,13 @@ test "a hatch that's too small says so, and closing the dialog changes nothing" 
   tab.click("Close")
   expect flights(tab) == ["1150", "1850"]
 }
+
+test "the first stair's strings are in the wall, and the search offers one where they aren't" {
+  tab = open_tab("/")
+  tab.click("Stair")
+  tab.click("Strings")
+  tab.click("Find a fit")
+  expect tab.count(css(".choice:first-child .string")) >= 4
+  tab.click(css(".choice:first-child"))
+  expect verdict(tab) == ["It fits."] and tab.is_checked("Strings")
+}
