@@ -58,7 +58,7 @@ fn nosing_of(stair: Stair, step: Step) -> List<Vector> {
 
 // The smallest rectangle round a polygon has a side along its convex hull, and so in line with two
 // of its corners. A tread has so few that every pair can be tried. In a tie, the front edge wins.
-fn smallest_board(corners: [Vector], front: Vector) -> Board {
+pub fn smallest_board(corners: [Vector], front: Vector) -> Board {
   var best = board_along(corners, lengthwise(corners, front, front))
   for i, one in corners {
     for other in corners[..i] {
@@ -108,14 +108,24 @@ pub fn letter(corner: Int) -> Text {
 
 expect [0, 25, 26, 27, 52].map(letter) == ["A", "Z", "AA", "AB", "BA"]
 
-pub fn Tread.marks(self) -> List<Mark> {
-  sides = polygon.sides(@corners)
-  List.filled_by(sides.size, i => Mark {
-    letter: letter(i),
-    along: polygon.round(sides[i].from.x),
-    up: polygon.round(F64(@board.width) - sides[i].from.y),
-    to_next: polygon.round(sides[i].length()),
-    degrees: inside_angle(sides[(i + sides.size - 1) % sides.size], sides[i]),
+// How far a point of the board is along from its left end, and up from its near edge.
+pub fn Board.marking(self, point: Vector) -> (Int, Int) {
+  (polygon.round(point.x), polygon.round(F64(@width) - point.y))
+}
+
+pub fn Tread.marks(self) -> List<Mark> { marks_on(@board, @corners) }
+
+pub fn marks_on(board: Board, corners: [Vector]) -> List<Mark> {
+  sides = polygon.sides(corners)
+  List.filled_by(sides.size, i => {
+    (along, up) = board.marking(sides[i].from)
+    Mark {
+      letter: letter(i),
+      along,
+      up,
+      to_next: polygon.round(sides[i].length()),
+      degrees: inside_angle(sides[(i + sides.size - 1) % sides.size], sides[i]),
+    }
   })
 }
 

@@ -1,0 +1,80 @@
+import ../geometry/vector { Segment }
+import ./samples { Choices }
+import ./stair { set_out }
+import ./survey
+
+test "a straight stair's strings are mirror images, on boards of 4319 × 287" {
+  [left, right] = blanks(set_out(samples.straight_with_strings())) else panic("there are two")
+  expect [left, right].all(it => (it.board.length, it.board.width) == (4319, 287))
+  for corner in left.corners + left.housing_outlines().flat_map(outline => outline) {
+    mirrored = Vector(4319.0 - corner.x, corner.y)
+    expect (right.corners + right.housing_outlines().flat_map(outline => outline)).has(mirrored)
+  }
+
+  // The board lies along the pitch of 4 in 5, and step 1's top front corner is 40 from its far
+  // edge.
+  expect left.housing_marks()[0] == HousingMark {
+    step: 1,
+    height: 200,
+    start: 0,
+    end: 280,
+    start_along: 125,
+    start_up: 246,
+    end_along: 344,
+    end_up: 71,
+  }
+
+  expect right.housing_marks()[0].start_along == 4319 - 125
+}
+
+test "each string fits its board, and no board at another angle is smaller" (choices: Choices) {
+  for it in blanks(set_out(choices.with_strings())) {
+    expect it.corners.all(corner => it.board.bounds().overshoot(corner) < 0.1)
+    for degrees in 0..90 {
+      axis = Vector(F64(degrees).to_radians().cos(), F64(degrees).to_radians().sin())
+      other = polygon.bounds(it.corners.map(corner => corner.seen_along(axis))).extent()
+
+      // Rounding up may have added a millimeter each way.
+      expect (other.x + 1.0) * (other.y + 1.0) > F64((it.board.length - 1) * (it.board.width - 1))
+    }
+  }
+}
+
+test "a string lies housed face up, and its marks put each housing in its place" (seed: Int) {
+  var design = samples.lifelike(seed)
+  design.strings.is_on = true
+  for it in blanks(set_out(design)) {
+    origin = it.place(Vector {})
+    (ahead, up) = (it.place(Vector(1.0, 0.0)) - origin, it.place(Vector(0.0, 1.0)) - origin)
+
+    // Someone on the stair who turns to face the left string has the way ahead on their right.
+    expect (ahead - up.to_right() * if it.name.side == :left { 1.0 } else { -1.0 }).length() < 1e-6
+
+    for mark in it.housing_marks() {
+      for (along, height, level) in [
+        (mark.start_along, mark.start_up, mark.start),
+        (mark.end_along, mark.end_up, mark.end),
+      ] {
+        marked = Vector(F64(along), F64(it.board.width - height)) - origin
+        expect marked.dot(up).is_near(F64(mark.height), 0.71)
+        expect marked.dot(ahead).is_near(F64(level), 1.21)
+      }
+    }
+
+    marks = it.marks()
+    expect marks
+      .sum(mark => mark.degrees)
+      .is_near(180.0 * F64(marks.size - 2), 0.051 * F64(marks.size))
+  }
+}
+
+test "a mitre's line is at the end of an outer face, and a thickness inside an inner one" {
+  laid = blanks(set_out(samples.quarter_turn_with_strings()))
+  for i, x in [1950.0, 1050.0, 0.0, 50.0] {
+    [line] = laid[i].mitre_lines(50) else panic("each has one mitre")
+    plumb = Segment(laid[i].place(Vector(x, 0.0)), laid[i].place(Vector(x, 5000.0)))
+    expect line.all(
+      end => survey.distance(plumb, end) < 0.01 and survey.is_on(laid[i].corners, end)
+    )
+  }
+}
