@@ -82,10 +82,20 @@
 
 .board { fill: var(--offcut); stroke: var(--faint) }
 .front { stroke: var(--oak-line); stroke-width: 3.5; stroke-linecap: round }
+.sawn { fill: var(--oak); stroke: var(--oak-line) }
+.housing { fill: var(--oak-shade); stroke: var(--oak-line); stroke-width: 0.6 }
+.drawing .housed { font-size: 10px; stroke: var(--oak); stroke-width: 2px }
 .going text { stroke: none }
 .leader { stroke: var(--chalk); stroke-width: 0.6 }
 .drawing .letter { fill: var(--chalk); font-weight: 700 }
 .sheets .dimension { --ink: var(--muted-foreground) }
+.long .drawing { max-width: 66rem; margin: auto }
+
+/* A string that was shrunk to a phone's width couldn't be read, so it scrolls. */
+@media screen {
+  .long { overflow-x: auto }
+  .long .drawing { min-width: 44rem }
+}
 
 .legend { display: flex; flex-wrap: wrap; gap: 0.1rem 1rem; margin: auto 0 0; padding: 0; list-style: none }
 .legend li::before { content: ""; display: inline-block; width: 1rem; margin-right: 0.35rem; vertical-align: middle }

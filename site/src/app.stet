@@ -11,6 +11,7 @@ import ./views/model { Model }
 import ./views/plan { Plan }
 import ./views/side_view { SideView }
 import ./views/step_sheets { StepSheets }
+import ./views/string_sheets { StringSheets }
 import ./views/summary { Figures, Verdict }
 import ./workshop
 
@@ -60,6 +61,9 @@ view Page() {
           report={workshop.kept_report}
           treads={workshop.treads}
         />
+        if workshop.kept.strings.is_on {
+          <StringSheets design={workshop.kept} report={workshop.kept_report} blanks={workshop.blanks}/>
+        }
       </main>
     </div>
     <toasts.ToastList/>

@@ -8,6 +8,7 @@ import ./rules/design { Design }
 import ./rules/moves { Grip }
 import ./rules/route { Route }
 import ./rules/stair { set_out }
+import ./rules/string_boards
 
 data Drag { grip: Grip, shift: Vector }
 
@@ -38,6 +39,7 @@ pub live report = checks.inspect(@layout)
 pub live kept_layout = set_out(@kept)
 pub live kept_report = checks.inspect(@kept_layout)
 pub live treads = boards.treads(@kept_layout)
+pub live blanks = string_boards.blanks(@kept_layout)
 
 // Until a step is picked, the one with the least headroom is shown.
 pub live selected = @layout.steps.first_where(step => step.number == @picked_number)

@@ -37,9 +37,10 @@ fn are_apart(one: Segment, other: Segment, gap: F64) -> Bool {
   one.gap_to(other) >= gap and not one.crosses(other)
 }
 
-// A letter goes just outside its corner, or inside at a notch, or else as near to that as it can.
+// A letter goes just outside its corner, or inside at a sharp notch, or else as near to that as it
+// can.
 fn Sheet.add_letter(edit self, words: Str, arriving: Segment, leaving: Segment) {
-  is_notch = arriving.direction().cross(leaving.direction()) > 0.0
+  is_notch = arriving.direction().cross(leaving.direction()) > 0.7
   outward = (arriving.direction() + leaving.direction()).unit().to_right()
   (corner, level) = (leaving.from, Vector(1.0, 0.0))
   usual = outward * if is_notch { -10.0 } else { 12.0 }

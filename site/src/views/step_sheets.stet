@@ -55,7 +55,7 @@ pub view StepSheets(stair: Stair, report: Report, treads: List<Tread>) {
   </section>
 }
 
-view Marks(marks: List<Mark>, label: Str) {
+pub view Marks(marks: List<Mark>, label: Str) {
   live columns = [
     data_table.column("letter", "Corner", sortable: false),
     data_table.column("along", "Along", sortable: false),
@@ -63,7 +63,7 @@ view Marks(marks: List<Mark>, label: Str) {
     data_table.column("degrees", "Angle", sortable: false),
     data_table.column("to_next", "To next", sortable: false),
   ]
-  live table = data_table.table(marks, mark => mark.letter, @columns)
+  live table = data_table.table(marks, mark => mark.letter, @columns, is_paged: false)
 
   <data_table.Table table={@table} label={label} cards={false} class="compact">
     view cell(mark, field) {

@@ -1,0 +1,149 @@
+// A sheet for each string, with all that's needed to mark it out.
+import browser
+import icons { Icon }
+import extra/data_table
+import ../geometry/polygon
+import ../geometry/vector { Vector }
+import ../rules/checks { Report }
+import ../rules/clashes { Clash }
+import ../rules/design { Design }
+import ../rules/faces { End }
+import ../rules/string_boards { Blank, HousingMark }
+import ./drafting { Frame }
+import ./lettering { BoardFigures }
+import ./step_sheets { Marks }
+import ./template
+
+// The most room that a board has on its sheet.
+const largest_board = Vector(760.0, 300.0)
+
+table warning(clash: Clash) -> Str {
+  :wall        => "in the wall"
+  :upper_floor => "strikes the upper floor"
+}
+
+fn cut(end: End, thickness: Int) -> Text {
+  match end {
+    :square => "cut plumb and square"
+    :inner_mitre => "mitred, with its back {thickness} short of its face"
+    :outer_mitre => "mitred, with its back {thickness} past its face"
+  }
+}
+
+fn slug(blank: Blank) -> Text { "{blank.name.side.name}-{blank.name.flight}" }
+
+fn download(blank: Blank, thickness: Int) {
+  Files.download(File([template.string_svg(blank, thickness)], "string-{slug(blank)}.svg"))
+}
+
+pub view StringSheets(design: Design, report: Report, blanks: List<Blank>) {
+  live thickness = design.strings.thickness
+
+  <section class="sheets whole-row" id="strings">
+    <header class="whole-row">
+      <h2>"The strings, one by one"</h2>
+      <p class="note">
+        "Each lies housed face up on its board, and a dashed line is where a mitre begins. "
+        "A housing's height is from the lower floor to its top, and its start and end are level from the face's lower end. "
+        "Mark the corners, and both ends of each housing's top, along from the board's left end and up from its bottom edge. Square the housing down from that line."
+      </p>
+    </header>
+    for blank in blanks {
+      (name, face) = (blank.name.text(), blank.string.face)
+      <article class="panel whole-row" data-string={name}>
+        <header>
+          <h3>{name}</h3>
+          <p>"{blank.board.length} × {blank.board.width} × {@thickness}"</p>
+          if report.clash(blank.name) is some(clash) {
+            <span class="badge danger">{warning(clash)}</span>
+          }
+          <button
+            class="ghost small end"
+            aria-label="Full-size template of {name}"
+            on.click={download(blank, @thickness)}
+          >
+            <Icon name={icons.download}/>"Template"
+          </button>
+        </header>
+        <div class="long"><StringDrawing blank={blank} thickness={@thickness}/></div>
+        <p class="note">
+          "Its face is {polygon.round(face.length)} long on the plan. "
+          "The lower end is {cut(face.lower, @thickness)}. The upper end is {cut(face.upper, @thickness)}. "
+          "Housings are {design.timber.thickness} high and {design.strings.housing_depth} deep."
+        </p>
+        <div class="tables">
+          <div class="housings">
+            <Housings marks={blank.housing_marks()} label="Housings of {name}"/>
+          </div>
+          <div class="corners"><Marks marks={blank.marks()} label="Corners of {name}"/></div>
+        </div>
+      </article>
+    }
+  </section>
+}
+
+view StringDrawing(blank: Blank, thickness: Int) {
+  live extent = blank.board.bounds().extent()
+  live sheet =
+    Vector(largest_board.x, min(largest_board.y, largest_board.x * @extent.y / @extent.x)) + 80.0
+  live frame = Frame(blank.board.bounds(), @sheet - 20.0, 30.0)
+  live housings =
+    blank.housing_outlines().map(outline => outline.map(corner => @frame.place(corner)))
+
+  <svg
+    class="drawing"
+    viewBox="0 0 {@sheet.x} {@sheet.y}"
+    role="img"
+    aria-label="{blank.name.text()} on its board"
+  >
+    <path class="board" d={@frame.shape(blank.board.bounds().corners())}/>
+    <path class="sawn" d={@frame.shape(blank.corners)}/>
+    for i, corners in @housings key i { <path class="housing" d="{drafting.path(corners)} Z"/> }
+    for i, line in blank.mitre_lines(thickness) key i {
+      <path class="guide" d={@frame.line(line)}/>
+    }
+    for i, housing in blank.string.housings key i {
+      corners = @housings.get(i) else continue
+      middle = polygon.bounds(corners).middle()
+      <text class="housed" x={middle.x} y={middle.y}>"{housing.step}"</text>
+    }
+    <BoardFigures
+      board={blank.board}
+      outline={blank.corners}
+      frame={@frame}
+      size={@sheet}
+      lines={@housings.flat_map(corners => polygon.sides(corners))}
+    />
+  </svg>
+}
+
+view Housings(marks: List<HousingMark>, label: Str) {
+  live columns = [
+    data_table.column("step", "Step", sortable: false),
+    data_table.column("height", "Height", sortable: false),
+    data_table.column("start", "Start", sortable: false),
+    data_table.column("end", "End", sortable: false),
+    data_table.column("start_along", "Start: along, up", sortable: false),
+    data_table.column("end_along", "End: along, up", sortable: false),
+  ]
+  live table = data_table.table(marks, mark => "{mark.step}", @columns, is_paged: false)
+
+  <data_table.Table
+    table={@table}
+    label={label}
+    empty="No tread meets it."
+    cards={false}
+    class="compact"
+  >
+    view cell(mark, field) {
+      match field {
+        "step" => "{mark.step}"
+        "height" => "{mark.height}"
+        "start" => "{mark.start}"
+        "end" => "{mark.end}"
+        "start_along" => "{mark.start_along}, {mark.start_up}"
+        else => "{mark.end_along}, {mark.end_up}"
+      }
+    }
+  </data_table.Table>
+}
