@@ -89,6 +89,7 @@ h3 { font-size: 1.1rem; margin: 0 }
   .workshop { grid-template-columns: minmax(0, 1fr) }
   #plan, .verdict { order: -1 }
   .compact :is(td, th) { font-size: 0.8rem }
+  .of-string { white-space: normal }
 }
 
 @media print {

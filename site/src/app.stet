@@ -55,6 +55,7 @@ view Page() {
           stair={workshop.kept_layout}
           report={workshop.kept_report}
           treads={workshop.treads}
+          blanks={workshop.blanks}
         />
         <StepSheets
           stair={workshop.kept_layout}
@@ -62,7 +63,11 @@ view Page() {
           treads={workshop.treads}
         />
         if workshop.kept.strings.is_on {
-          <StringSheets design={workshop.kept} report={workshop.kept_report} blanks={workshop.blanks}/>
+          <StringSheets
+            design={workshop.kept}
+            report={workshop.kept_report}
+            blanks={workshop.blanks}
+          />
         }
       </main>
     </div>

@@ -2,6 +2,7 @@ import test_tabs { css, open_tab }
 import ./geometry/polygon
 import ./rules/design { Design, House }
 import ./rules/route { Route }
+import ./rules/samples
 import ./rules/stair { set_out }
 import ./rules/survey
 import ./views/helpers { open_with, verdict }
@@ -15,6 +16,12 @@ test "a printout has the drawings and the verdict, and none of the controls" {
   tab.set_printing(true)
   expect not tab.is_visible("Floor to floor") and not tab.is_visible("Move the foot")
   expect tab.is_visible("It fits.") and tab.is_visible("Step 14")
+  expect not tab.overflows_horizontally(css("#list .compact"))
+}
+
+test "a phone's cutting list has room for the strings" {
+  tab = open_with(samples.quarter_turn_with_strings())
+  tab.resize(375, 700)
   expect not tab.overflows_horizontally(css("#list .compact"))
 }
 

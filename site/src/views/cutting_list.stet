@@ -1,4 +1,4 @@
-// Every step's figures, and the board to order for it.
+// Every step's figures, and the board to order for each tread and string.
 import browser
 import csv
 import fields
@@ -8,14 +8,16 @@ import ../rules/boards { Tread }
 import ../rules/checks { Flaw, Report }
 import ../rules/design { Timber }
 import ../rules/stair { Stair }
+import ../rules/string_boards { Blank }
 import ../workshop { change }
 
+// A string has its name in place of a step's number, and none of a step's figures.
 data Line {
-  step: Int,
-  rise: Int,
-  height: Int,
-  inner_end: Int,
-  headroom: Int?,
+  step: Text,
+  rise: Int? = none,
+  height: Int? = none,
+  inner_end: Int? = none,
+  headroom: Int? = none,
   board_length: Int,
   board_width: Int,
   thickness: Int,
@@ -26,7 +28,7 @@ Line is csv.Csv
 
 fn lines(stair: Stair, report: Report, treads: [Tread]) -> List<Line> {
   List.filled_by(treads.size, i => Line {
-    step: stair.steps[i].number,
+    step: "{stair.steps[i].number}",
     rise: stair.steps[i].rise,
     height: stair.steps[i].level,
     inner_end: report.readings[i].inner_end,
@@ -35,6 +37,15 @@ fn lines(stair: Stair, report: Report, treads: [Tread]) -> List<Line> {
     board_width: treads[i].board.width,
     thickness: stair.design.timber.thickness,
   })
+}
+
+fn string_line(blank: Blank, thickness: Int) -> Line {
+  Line {
+    step: blank.name.text(),
+    board_length: blank.board.length,
+    board_width: blank.board.width,
+    thickness,
+  }
 }
 
 fn download(rows: [Line]) {
@@ -51,25 +62,30 @@ table flaw_in(field: Str) -> Flaw? {
   else        => none
 }
 
-pub view CuttingList(stair: Stair, report: Report, treads: List<Tread>) {
-  live rows = lines(stair, report, treads)
+pub view CuttingList(stair: Stair, report: Report, treads: List<Tread>, blanks: List<Blank>) {
+  live string_thickness = stair.design.strings.thickness
+  live rows =
+    lines(stair, report, treads) + blanks.map(blank => string_line(blank, @string_thickness))
   live columns = [
-    data_table.column("step", "Step", sortable: false),
+    data_table.column("step", "Step", sortable: false, numeric: true),
     data_table.column("rise", "Rise", sortable: false),
     data_table.column("height", "Height", sortable: false),
     data_table.column("inner_end", "Inner end", sortable: false),
     data_table.column("headroom", "Headroom", sortable: false),
     data_table.column("board_length", "Board", sortable: false),
   ]
-  live table = data_table.table(@rows, row => "{row.step}", @columns, is_paged: false)
-  live square_meters = F64(treads.sum(tread => tread.board.area())) / 1e6
-  live cubic_meters = @square_meters * F64(stair.design.timber.thickness) / 1e3
+  live table = data_table.table(@rows, row => row.step, @columns, is_paged: false)
+  live of_treads = F64(treads.sum(tread => tread.board.area())) / 1e6
+  live of_strings = F64(blanks.sum(blank => blank.board.area())) / 1e6
+  live square_meters = @of_treads + @of_strings
+  live cubic_meters =
+    (@of_treads * F64(stair.design.timber.thickness) + @of_strings * F64(@string_thickness)) / 1e3
 
   <section class="panel" id="list">
     <header>
       <h2>"Cutting list"</h2>
       <p class="total">
-        "{treads.size} boards, {@square_meters.to_fixed(2)} m², {@cubic_meters.to_fixed(3)} m³"
+        "{@rows.size} boards, {@square_meters.to_fixed(2)} m², {@cubic_meters.to_fixed(3)} m³"
       </p>
       <button class="ghost small end" on.click={download(@rows)}>
         <Icon name={icons.download}/>"Download CSV"
@@ -78,23 +94,42 @@ pub view CuttingList(stair: Stair, report: Report, treads: List<Tread>) {
     <TimberFields timber={stair.design.timber}/>
     <data_table.Table table={@table} label="Cutting list" cards={false} class="compact">
       view cell(row, field) {
-        is_faulty = flaw_in(field) is some(flaw) and report.names(flaw, row.step)
-        <span class.fault={is_faulty}>
-          match field {
-            "step" => "{row.step}"
-            "rise" => "{row.rise}"
-            "height" => "{row.height}"
-            "inner_end" => "{row.inner_end}"
-            "headroom" => if row.headroom is some(height) { "{height}" } else { "open" }
-            else => "{row.board_length} × {row.board_width}"
-          }
-        </span>
+        if blanks.first_where(blank => blank.name.text() == row.step) is some(blank) {
+          <StringCell row={row} field={field} is_named={report.clash(blank.name) is not none}/>
+        } else {
+          <StepCell row={row} field={field} report={report}/>
+        }
       }
     </data_table.Table>
     <p class="note">
       "A last rise of {stair.rises[stair.steps.size]} reaches the upper floor, at {stair.design.house.floor_height}."
     </p>
   </section>
+}
+
+view StepCell(row: Line, field: Str, report: Report) {
+  live is_faulty = flaw_in(field) is some(flaw)
+    and row.step.to_int() is some(number)
+    and report.names(flaw, number)
+
+  <span class.fault={@is_faulty}>
+    match field {
+      "step" => "{row.step}"
+      "rise" => if row.rise is some(rise) { "{rise}" }
+      "height" => if row.height is some(height) { "{height}" }
+      "inner_end" => if row.inner_end is some(depth) { "{depth}" }
+      "headroom" => if row.headroom is some(height) { "{height}" } else { "open" }
+      else => "{row.board_length} × {row.board_width}"
+    }
+  </span>
+}
+
+// The thickness above the list is the treads', so a string gives its own.
+view StringCell(row: Line, field: Str, is_named: Bool) {
+  <span class="of-string" class.fault={is_named and field == "step"}>
+    if field == "step" { "{row.step}" }
+    if field == "board_length" { "{row.board_length} × {row.board_width} × {row.thickness}" }
+  </span>
 }
 
 view TimberFields(timber: Timber) {

@@ -43,3 +43,22 @@ test "the list downloads as a spreadsheet" {
   expect text.lines()[0] == "step,rise,height,inner_end,headroom,board_length,board_width,thickness"
   expect text.lines()[3..5] == ["3,200,600,250,1720,800,280,40", "4,200,800,250,,800,280,40"]
 }
+
+test "strings follow the treads in the list, its totals and the spreadsheet" {
+  tab = open_with(samples.straight_with_strings())
+  expect row(tab, 12)[5] == "940 × 280" and row(tab, 13)[5] == "940 × 250"
+  expect row(tab, 14) == ["Left 1", "", "", "", "", "4319 × 287 × 50"]
+  expect row(tab, 15) == ["Right 1", "", "", "", "", "4319 × 287 × 50"]
+
+  // The treads are 3.3934 m² at 40 thick, and the strings 2.4791 m² at 50.
+  expect tab.texts(css(".total")) == ["15 boards, 5.87 m², 0.260 m³"]
+  tab.click("Download CSV")
+  expect tab.downloads()[0].text().lines()[13..]
+    == ["13,200,2600,250,,940,250,40", "Left 1,,,,,4319,287,50", "Right 1,,,,,4319,287,50"]
+
+  tab.click("Stair")
+  enter(tab, "Along that edge", 49)
+  expect tab.texts(css("#list .fault")) == ["Left 1"]
+  tab.click("Strings")
+  expect row(tab, 1)[5] == "900 × 280" and tab.texts(css(".total"))[0].starts_with("13 boards")
+}
