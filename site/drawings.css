@@ -76,6 +76,10 @@
 .ground { fill: var(--masonry); fill-opacity: 0.6 }
 .shadow { fill: #000; fill-opacity: 0.1 }
 .riser { fill: var(--oak-shade); stroke: var(--oak-line); stroke-width: 0.6 }
+.slice { --side: var(--string); --rim: color-mix(in srgb, var(--side) 60%, var(--oak)) }
+.slice.faulty { --side: color-mix(in srgb, var(--fault-fill) 45%, var(--fault)) }
+.slice path { fill: var(--side); stroke: var(--side); stroke-width: 0.7 }
+.slice .rim { fill: var(--rim); stroke: var(--rim) }
 .trimmer { fill: var(--chalk); fill-opacity: 0.14 }
 .bearing { display: flex; align-items: center; gap: 0.75rem; font-weight: 400; white-space: nowrap }
 .bearing input { flex: 1; min-width: 0 }

@@ -1,6 +1,6 @@
 import test_tabs { css, open_tab }
 import ./geometry/polygon
-import ./rules/design { Design, House }
+import ./rules/design { Design, House, Strings }
 import ./rules/route { Route }
 import ./rules/samples
 import ./rules/stair { set_out }
@@ -40,6 +40,20 @@ test "the oddest stairs are still drawn" {
   expect tab.count(css(".sheets .tread")) == rise_count - 1
   expect tab.count(css("[data-step]")) == 3 * (rise_count - 1)
   expect tab.count(css("[d*=NaN], [transform*=NaN]")) == 0
+}
+
+test "the oddest stairs' strings are still drawn" {
+  set_time_limit(120s)
+  (route, string_count) = each(
+    (Route(:top, 0, [0], []), 2),
+    (Route(:left, -10_000, [0, 0, 0], [:left, :left]), 4),
+    (Route(:left, 0, [10_000, 10_000, 10_000], [:left, :right]), 6),
+  )
+  strings = Strings { is_on: true, thickness: 80, housing_depth: 25, margin: 100 }
+  tab = open_with(Design { route, rise_count: each(3, 30), width: 1500, inset: 200, strings })
+  expect tab.count(css("#strings .sawn")) == string_count
+  expect tab.count(css("#plan .string")) == string_count and tab.count(css("#model .slice")) > 0
+  expect tab.count(css("[d*=NaN], [transform*=NaN], [d*=inf]")) == 0
 }
 
 test "a winding stair's figures and flaws are the surveyed ones, wherever they're shown" {

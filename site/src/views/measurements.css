@@ -4,7 +4,8 @@ fieldset { display: grid; align-content: start; gap: 0.3rem; margin: 0; padding:
 legend { margin-bottom: 0.3rem; padding: 0; font-weight: 600 }
 label, .turn { display: grid; grid-template-columns: 1fr 92px; align-items: center; gap: 0.4rem; margin: 0; font-weight: 400; line-height: 1.2 }
 .turn { grid-template-columns: 1fr auto 92px }
-input:not([type="checkbox"]), select { grid-column: auto; width: 100%; min-width: 0; font-variant-numeric: tabular-nums }
+[role="switch"] { grid-area: 1 / 2 }
+input:not([role="switch"]), select { grid-column: auto; width: 100%; min-width: 0; font-variant-numeric: tabular-nums }
 input:invalid { border-color: var(--fault) }
 
 @media screen and (min-width: 1001px) {
