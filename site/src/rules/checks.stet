@@ -85,6 +85,21 @@ pub fn inspect(stair: Stair) -> Report {
       }
   }
 
+  // No string that there's no room for goes unnamed.
+  claim every string in strings.develop(stair) {
+    if clash_of(stair.design, string) is some(clash) {
+      is_string_named(result.faults, clash, string.face.name)
+    }
+  }
+
+  // A stair that's said to fit has no string in a wall or the upper floor, or squeezed in its well.
+  claim if result.fits() {
+    not clashes.is_well_too_narrow(stair.design) and every string in strings.develop(stair) {
+      clash_of(stair.design, string) is none
+        and not clashes.is_outside_room(stair.design, string.face)
+    }
+  }
+
   readings = stair.steps.map(step => measure(stair, step))
   floor_at_foot = floor_in_front(stair)
   faults = step_faults(readings, stair.design.limits)
@@ -96,6 +111,12 @@ pub fn inspect(stair: Stair) -> Report {
 spec fn is_named(faults: [Fault], flaw: Flaw, number: Int) -> Bool {
   any fault in faults {
     fault is :steps(named, numbers) and named == flaw and numbers.has(number)
+  }
+}
+
+spec fn is_string_named(faults: [Fault], clash: Clash, name: Name) -> Bool {
+  any fault in faults {
+    fault is :strings(named, names) and named == clash and names.has(name)
   }
 }
 
@@ -155,10 +176,20 @@ fn step_faults(readings: [Reading], limits: Limits) -> List<Fault> {
 }
 
 fn string_faults(stair: Stair) -> List<Fault> {
-  found = strings.develop(stair).map(string => (string.face.name, clash_of(stair.design, string)))
+  claim every string in strings.develop(stair) {
+    if clash_of(stair.design, string) is some(clash) {
+      is_string_named(result, clash, string.face.name)
+    }
+  }
+
+  claim result.has(:well_too_narrow) == clashes.is_well_too_narrow(stair.design)
+  claim every fault in result { fault is not :steps(_, _) }
+
+  developed = strings.develop(stair)
   var faults = List<Fault>()
   for clash in Clash.all {
-    names = found.filter(it => it.1 == clash).map(it => it.0)
+    clashing = developed.filter(string => clash_of(stair.design, string) == clash)
+    names = clashing.map(string => string.face.name)
     if not names.is_empty() { faults.push(:strings(clash, names)) }
   }
 

@@ -4,27 +4,41 @@ import ../geometry/polygon
 import ./design { Design }
 import ./faces { Face }
 import ./headroom
-import ./route { Edge }
 import ./strings { String }
 
 pub type Clash = wall | upper_floor
 
 // A string that's in a wall is named for that alone. Touching is allowed.
 pub fn clash_of(design: Design, string: String) -> Clash? {
+  claim (result == some(Clash.wall)) == is_outside_room(design, string.face)
+
   if is_in_wall(design, string.face) { return :wall }
   if strikes_upper_floor(design, string) { :upper_floor } else { none }
 }
 
+// Some corner of the string's footprint is a micrometer or more past a wall.
+pub spec fn is_outside_room(design: Design, face: Face) -> Bool {
+  (left, top, right, bottom) = (0.0, 0.0, F64(design.house.room_x), F64(design.house.room_y))
+  any corner in face.footprint(design.strings.thickness) {
+    left - corner.x >= 0.001
+      or corner.x - right >= 0.001
+      or top - corner.y >= 0.001
+      or corner.y - bottom >= 0.001
+  }
+}
+
 fn is_in_wall(design: Design, face: Face) -> Bool {
-  room = design.house.room()
-  face.footprint(design.strings.thickness).any(corner => room.overshoot(corner) > polygon.hair)
+  claim result == is_outside_room(design, face)
+
+  not headroom.corners_outside(design.house.room(), face.footprint(design.strings.thickness))
+    .is_empty()
 }
 
 // A top edge never falls, so any part of a string is highest over one of that part's corners.
 fn strikes_upper_floor(design: Design, string: String) -> Bool {
   (house, face) = (design.house, string.face)
   footprint = face.footprint(design.strings.thickness)
-  covered = Edge.all.flat_map(edge => headroom.part_beyond(house.opening(), edge, footprint))
+  covered = headroom.corners_outside(house.opening(), footprint)
   covered.any(
     corner => incline.height_at(string.top, face.along(corner))
       > F64(house.ceiling()) + polygon.hair
@@ -33,5 +47,12 @@ fn strikes_upper_floor(design: Design, string: String) -> Bool {
 
 // The well is the gap between the flights of a half turn.
 pub fn is_well_too_narrow(design: Design) -> Bool {
+  spec turns = design.route.turns
+  claim result
+    == (design.strings.is_on
+      and turns.size == 2
+      and turns[0] == turns[1]
+      and design.route.flights[1] < 2 * design.strings.thickness)
+
   design.route.is_half_turn() and design.route.flights[1] < 2 * design.string_room()
 }

@@ -102,4 +102,6 @@ pub fn Design.walking_inset(self) -> F64 {
 }
 
 // How much room the stair takes on each side, outside its width.
-pub fn Design.string_room(self) -> Int { if @strings.is_on { @strings.thickness } else { 0 } }
+pub fn Design.string_room(self) -> Int {
+  if @strings.is_on { @strings.thickness } else { 0 }
+}

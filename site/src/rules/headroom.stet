@@ -33,14 +33,8 @@ pub fn cover(stair: Stair, step: Step) -> Cover? {
   claim (result is none) == is_open(stair.design.house, step)
   claim if result is some(covered) { 0.0 <= covered.to <= 1.0 }
 
-  prove every length: F64 { (length - graze >= 0.0) == (length >= 0.001) }
-  opening = stair.design.house.opening()
-  var fractions = List<F64>()
-  for edge in Edge.all {
-    beyond = part_beyond(opening, edge, step.outline)
-    fractions.extend(beyond.map(corner => progress(step, corner)))
-  }
-
+  beyond = corners_outside(stair.design.house.opening(), step.outline)
+  fractions = beyond.map(corner => progress(step, corner))
   (from, to) = (try fractions.min(), try fractions.max())
   if is_sprawling(stair, step) { return Cover { from, to: 1.0 } }
   Cover { from, to: max(to, walked_under_ceiling(stair, step) else to) }
@@ -73,9 +67,22 @@ fn has_ceiling(stair: Stair, step: Step, fraction: F64) -> Bool {
   stair.design.house.opening().overshoot(place) >= graze
 }
 
-// The part of an outline that has ceiling over it, on one side of the opening.
-pub fn part_beyond(opening: Bounds, edge: Edge, outline: [Vector]) -> List<Vector> {
-  polygon.clip(outline, point => past(opening, edge, point) - graze)
+// The corners of those parts of an outline that are outside a rectangle, and don't just graze it.
+pub fn corners_outside(box: Bounds, outline: [Vector]) -> List<Vector> {
+  claim result.is_empty() == not any corner in outline {
+    box.low.x - corner.x >= 0.001
+      or corner.x - box.high.x >= 0.001
+      or box.low.y - corner.y >= 0.001
+      or corner.y - box.high.y >= 0.001
+  }
+
+  prove every length: F64 { (length - graze >= 0.0) == (length >= 0.001) }
+  var corners = List<Vector>()
+  for edge in Edge.all {
+    corners.extend(polygon.clip(outline, point => past(box, edge, point) - graze))
+  }
+
+  corners
 }
 
 fn past(opening: Bounds, edge: Edge, point: Vector) -> F64 {

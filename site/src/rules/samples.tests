@@ -3,7 +3,9 @@ import random { Rng }
 import ../geometry/polygon { Bounds }
 import ../geometry/vector { Segment, Vector }
 import ./course { Course }
-import ./design { Design, House, Inset, Limits, RiseCount, Spread, Strings, Timber, Width, widest_spread }
+import ./design {
+  Design, House, Inset, Limits, RiseCount, Spread, Strings, Timber, Width, widest_spread,
+}
 import ./route { Edge, FlightLength, Hand, Offset, Route }
 import ./stair { Stair, set_out }
 

@@ -8,7 +8,7 @@ import ./boards
 import ./faces { Face, faces_of }
 import ./housings { Housing }
 import ./route { Hand }
-import ./stair { Stair }
+import ./stair { Stair, Step }
 
 // How far a top edge is worked out past the head. It's more than any margin can bring it back.
 const run_on = 300.0
@@ -21,6 +21,34 @@ pub data String { face: Face, housings: List<Housing>, top: List<Vector>, bottom
 data Side { top: List<Vector>, bottom: List<Vector> }
 
 pub fn develop(stair: Stair) -> List<String> {
+  // Every face has its string.
+  claim result.size == faces_of(stair.design, stair.course).size
+  claim every i, string in result {
+    identical(string.face, faces_of(stair.design, stair.course)[i])
+  }
+
+  // A string has the housing that each tread's tongue is made from, and no other.
+  claim every string in result {
+    every step in stair.steps {
+      if tongue(stair, step, string.face) is some(slot) { string.housings.has(slot) }
+    }
+  }
+
+  claim every string in result {
+    every slot in string.housings {
+      any step in stair.steps { tongue(stair, step, string.face) == slot }
+    }
+  }
+
+  // Each is at its own step's height, and as high as a tread is thick.
+  claim every string in result {
+    every slot in string.housings {
+      1 <= slot.step <= stair.steps.size
+        and slot.top == stair.rises[..slot.step].sum()
+        and slot.top - slot.bottom == stair.design.timber.thickness
+    }
+  }
+
   faces = faces_of(stair.design, stair.course)
   if faces.is_empty() { return [] }
 
@@ -45,6 +73,10 @@ pub fn develop(stair: Stair) -> List<String> {
   })
 }
 
+spec fn tongue(stair: Stair, step: Step, face: Face) -> Housing? {
+  housings.housing(stair, step, boards.cut_outline(stair, step), face)
+}
+
 fn part_on(face: Face, edge: [Vector]) -> List<Vector> {
   lower_end = Vector(face.from_foot, 0.0)
   incline.between(edge.map(point => point - lower_end), 0.0, face.length)
@@ -55,8 +87,8 @@ fn unroll(stair: Stair, strings: [String], hand: Hand) -> Side {
   if own.is_empty() { return Side { top: [], bottom: [] } }
 
   // A tread's top front corner is the nearest to the top edge, and its bottom back corner to the
-  // bottom one. If it goes round a turn, they're in different strings. A side that
-  // only the treads' tips meet has none of either.
+  // bottom one. If it goes round a turn, they're in different strings. A side that only the
+  // treads' tips meet has none of either.
   var fronts = List<Vector>(), backs = List<Vector>()
   for step in stair.steps {
     corners = own.flat_map(string => unrolled_corners(string, step.number))

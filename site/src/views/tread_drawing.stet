@@ -31,6 +31,12 @@ pub view TreadDrawing(stair: Stair, tread: Tread) {
     <path class="front" d={drafting.path([on_sheet(@step.front.from), on_sheet(@step.front.to)])}/>
     <path class="walking-line" d={drafting.path(@walk)}/>
     <g class="going"><Caption line={Segment(@walk[5], @walk[7])} words={wording.going(stair)}/></g>
-    <BoardFigures board={@board} outline={tread.corners} frame={@frame} size={sheet} lines={@lines}/>
+    <BoardFigures
+      board={@board}
+      outline={tread.corners}
+      frame={@frame}
+      size={sheet}
+      lines={@lines}
+    />
   </svg>
 }
