@@ -70,7 +70,7 @@ h3 { font-size: 1.1rem; margin: 0 }
 
 .sheets { display: grid; grid-template-columns: repeat(auto-fill, minmax(min(340px, 100%), 1fr)); gap: 0.75rem; margin-top: 0.75rem }
 .sheets > header p { max-width: 50rem; margin: 0.25rem 0 0 }
-.tables { display: grid; grid-template-columns: repeat(auto-fit, minmax(min(320px, 100%), 1fr)); align-items: start; gap: 0.75rem 2rem }
+.tables { display: grid; grid-template-columns: repeat(auto-fit, minmax(min(310px, 100%), 1fr)); align-items: start; gap: 0.75rem 1.5rem }
 
 .timber { display: flex; flex-wrap: wrap; gap: 0.4rem 1rem }
 .timber label { display: flex; align-items: center; gap: 0.4rem; font-weight: 400 }
