@@ -2,8 +2,8 @@
 
 A page for a stair builder who has one floor height, one opening and very little room. It fans the
 steps round the turns, checks them against his own limits, and draws each tread on the smallest board
-that it needs. It has no server. It's written in Stet, whose pages are experimental, and it has only
-been tried in Chromium.
+that it needs. It can set out the strings and their housings too. It has no server. It's written in
+Stet, whose pages are experimental, and it has only been tried in Chromium.
 
     stet run --watch    # serves the page, and needs Node 22.15 or later
     stet prove
@@ -25,13 +25,15 @@ been tried in Chromium.
 1. Enter the heights, the opening and the room under **House**, and what you'll accept under **Limits**.
 2. Drag the flights, the turns or the foot on the plan. They cling to the walls and the opening's
    edges, and Escape cancels a drag. The arrow keys move a handle by 10 mm, or by 1 mm with Shift.
-   Turns are added, and exact lengths typed, under **Stair**.
+   Turns are added, exact lengths typed and **Strings** switched on under **Stair**.
 3. Or press **Find a fit**, which tries straight, quarter-turn, half-turn and S-shaped stairs. It
    tries likely places and your own stair, but not every place, so it can miss one that would fit.
-4. Print the drawings, or download the cutting list and a full-size SVG template of any tread.
+4. Print the drawings, or download the cutting list and a full-size SVG template of any tread or
+   string.
 
 The design is kept in the browser, and can be saved as a file. A file that lacks any of its
-measurements is refused. Ctrl+Z undoes a change, or an entry that's still being typed.
+measurements is refused, though one that says nothing at all of strings opens with them off. Ctrl+Z
+undoes a change, or an entry that's still being typed.
 
 ## The rules
 
@@ -41,6 +43,9 @@ measurements is refused. Ctrl+Z undoes a change, or an entry that's still being 
 | Every step has the same depth along the walking line. | The goings are equal to the micrometer, and add up to the flights and a quarter circle for each turn, to within 0.03 mm. The steps' marks on the line are a going apart, and each step's back edge is the next one's front. | Where the line lies on the plan, and that each edge crosses it at its mark. |
 | Any step that's short of headroom is named. | A step with a corner under the ceiling gets its own headroom, which is no more than there is over its tread, and no less than over the next. Any other step above the first is called open. A step is named if its headroom is under the limit, and not otherwise. | The step's outline, where its headroom falls within that one rise, and the headroom over the stride up to the first step. |
 | Any step that's too narrow at its inner end is named. | Each step is measured between its own two edges, and is named if that's under the limit, and not otherwise. | Measuring and rounding the distance between two edges. |
+| Every tread's end has its housing, at its step's height and exactly its tongue's size, and there's no other housing. | Each string has the housing that was found for each tread, and no other. Each is at its step's height, and as high as a tread is thick. | Finding where a tread meets a face, and that its tongue has the housing's shape. |
+| No housing comes nearer than the margin to its string's top or bottom edge. | | All of it, to a fiftieth of a millimeter. |
+| A stair that's said to fit has no string in a wall or the upper floor. | Every face has a string. A stair that fits has no corner of a string's footprint past a wall, no string that was found to strike the upper floor, and no well narrower than two strings. Any string that's found at fault is named. | Where the faces and footprints lie, finding whether a string strikes the upper floor, and that no other string is named. |
 
 It's also proved that a stair that's said to fit has no rise, going, measured headroom or measured
 inner end past your limits, and that no step's figure is below the least headroom or the narrowest
@@ -50,9 +55,9 @@ calculation that panics.
 **Checked at run time:** each number's range, and that the flights and turns make a route, whenever a
 design is typed, opened or read from the browser's storage.
 
-**Only tested:** the table's last column, that a stair within your limits is said to fit, the walls,
-the floor at the foot, the treads, their boards and templates, dragging, undo, the search, saving, and
-all that the page draws or says.
+**Only tested:** the table's last column, that a stair within your limits is said to fit, steps in walls,
+the floor at the foot, the treads, the strings' shapes, their boards and templates, dragging, undo, the
+search, saving, and all that the page draws or says.
 
 Generated tests use two kinds of stair: any that the page accepts, and lifelike ones, with a going of
 220 to 290 and usually the opening's edge across a winder. They compare the walking line, each headroom
@@ -60,7 +65,8 @@ and each inner end with a slow survey (rules/survey.tests), to the millimeter or
 that the steps cover the flights and turns, that no edges cross, that a tread is its step and one
 nosing strip, that it fits its board with none smaller at any whole degree, and that its template
 isn't mirrored. Tight half turns are also tried with the opening's edge across their well, and nosing
-strips on goings of up to 390.
+strips on goings of up to 390. With strings, they probe for timber in and around every housing, measure
+from each housing to the sawn edges, and walk round each string to find the walls and the ceiling.
 
 ## How things are measured
 
@@ -102,21 +108,24 @@ moves nothing: the width is clear between them, and they stand outside it.
   inner or outer corner, and is mitred to the next. A side with no length has no string, and the others
   keep their numbers. The string beside such a side has nothing to be mitred to, and is cut square.
 - **A housing** is wherever a tread's end meets a face, nosing included. Its top is at the step's height,
-  and it's as high as the tread is thick.
+  and it's as high as the tread is thick. An end that's under 0.05 long is a tip, and has none.
 - **A tongue** fills each housing, square to the face. At an inner corner two tongues meet on the mitre.
   At an outer one they leave a notch, as deep as the housings. A tread's board includes its tongues.
 - **A string's edges** stay at least the margin from every housing, in any direction. On a straight stair
-  they're the closest two parallel lines that do. On any other they bend with the steps, and meet the
-  next string's on the face. From there they run level through an outer mitre. The stair's two ends are
-  cut plumb, and whatever would be below the lower floor is cut off level.
+  they're the closest two parallel lines that do. On any other they bend with the steps, leaving out
+  bends of 3 or less, and meet the next string's on the face. From there they run level through an outer
+  mitre. Behind an inner one they keep their own slopes, so the backs may need trimming. The stair's two
+  ends are cut plumb, and whatever would be below the lower floor is cut off level.
 - **A string's board** is always the rectangle of least area, mitres included.
 - **A string is named** if any of it is in a wall, or else if it rises above the ceiling outside the
   opening. A half turn's well has to be as wide as two strings. Touching is allowed.
+- **With no top flight,** the last inner string stands past the opening's edge, and so is named.
 - Dragged flights cling by the strings' outsides, and the search leaves room for them.
 
 ## The code
 
-In site/src, geometry/ and rules/ are plain functions, with the claims. Begin at rules/stair.stet.
+In site/src, geometry/ and rules/ are plain functions, with the claims. Begin at rules/stair.stet,
+and for the strings at rules/faces.stet, housings.stet and strings.stet, in that order.
 workshop.stet, gesture.stet and typing.stet hold the state, and views/ draws it.
 
 The page uses Stet's look, data_table, undo, uploads, icons, dialog, tabs, toasts, tooltips and
