@@ -10,6 +10,12 @@ Stet, whose pages are experimental, and it has only been tried in Chromium.
     stet test
     stet release        # writes the site to site/dist
 
+## A question for the owner
+
+**What should a cut do that would run into the top tread's housing, or its margin?** The size goes to 300,
+but on the first design anything over 146 would. The housings and their margin must always hold, so the
+cut stops a margin above the top tread, and the page says so. It could refuse the size instead.
+
 ## What it leaves to the builder
 
 - **He chooses where to arrive, and nothing upstairs is checked.** Only the room below is measured. A
@@ -32,8 +38,8 @@ Stet, whose pages are experimental, and it has only been tried in Chromium.
    string.
 
 The design is kept in the browser, and can be saved as a file. A file that lacks any of its
-measurements is refused, though one that says nothing at all of strings opens with them off. Ctrl+Z
-undoes a change, or an entry that's still being typed.
+measurements is refused, though one that says nothing at all of strings opens with them off, and
+likewise for the cut at their head. Ctrl+Z undoes a change, or an entry that's still being typed.
 
 ## The rules
 
@@ -116,6 +122,13 @@ moves nothing: the width is clear between them, and they stand outside it.
   bends of 3 or less, and meet the next string's on the face. From there they run level through an outer
   mitre. Behind an inner one they keep their own slopes, so the backs may need trimming. The stair's two
   ends are cut plumb, and whatever would be below the lower floor is cut off level.
+- **Cut the head level** saws off whatever is above one level, from 0 to 300 below the upper floor, on
+  every string that reaches above it, in any flight. The rest of each outline stays where it is. The
+  room, the drawings, the templates, the boards, the checks and the search all have the strings as cut.
+  It's off at first, and in any design that was saved before it, and its size is kept while it's off.
+- **The cut is never lower than the margin above the top tread,** since it's part of the top edge. If you
+  ask for a lower one, it's held there, and the page says so by the field and on each cut string's sheet.
+  It's then held for all the strings, so that their edges still meet at the mitres.
 - **A string's board** is always the rectangle of least area, mitres included.
 - **A string is named** if any of it is in a wall, or else if it rises above the ceiling outside the
   opening. A half turn's well has to be as wide as two strings. Touching is allowed.
