@@ -20,6 +20,7 @@ pub type Limit = Int where 0 <= it <= 3000
 pub type StringThickness = Int where 35 <= it <= 80
 pub type HousingDepth = Int where 10 <= it <= 25
 pub type Margin = Int where 20 <= it <= 100
+pub type BelowFloor = Int where 0 <= it <= 300
 
 pub const widest_spread = 6
 
@@ -76,6 +77,10 @@ pub data Strings {
 
   // The least timber between a housing and its string's top or bottom edge.
   margin: Margin = 40,
+
+  // Whether they're cut off level at the head, and how far below the upper floor.
+  is_head_cut: Bool = false,
+  below_floor: BelowFloor = 0,
 }
 
 pub Design is Json

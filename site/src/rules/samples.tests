@@ -4,7 +4,7 @@ import ../geometry/polygon { Bounds }
 import ../geometry/vector { Segment, Vector }
 import ./course { Course }
 import ./design {
-  Design, House, Inset, Limits, RiseCount, Spread, Strings, Timber, Width, widest_spread,
+  BelowFloor, Design, House, Inset, Limits, RiseCount, Spread, Strings, Timber, Width, widest_spread,
 }
 import ./route { Edge, FlightLength, Hand, Offset, Route }
 import ./stair { Stair, set_out }
@@ -63,6 +63,11 @@ pub fn straight_with_strings() -> Design {
 // The first design, moved out from its two walls by a string's thickness.
 pub fn quarter_turn_with_strings() -> Design {
   Design { route: Route(:right, 50, [1100, 1800], [:right]), strings: Strings { is_on: true } }
+}
+
+// The same stair, with its strings cut level this far below the upper floor.
+pub fn cut_below(design: Design, below_floor: BelowFloor) -> Design {
+  Design { ..design, strings: Strings { ..design.strings, is_head_cut: true, below_floor } }
 }
 
 // The values that any stair can be made from, for tests to generate.

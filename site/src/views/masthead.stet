@@ -8,17 +8,23 @@ import ../rules/design { Design }
 import ../workshop
 import ./proposals { Proposals }
 
+const head_fields: List<Text> = ["is_head_cut", "below_floor"]
+
 fn save_file() {
   Files.download(File([json.encode(workshop.kept)], "stair.json"))
 }
 
 // Every field of a design has a default, so any JSON object would read as one, with the sample's
 // measurements for those that it lacks. A file has to hold just what saving its design would write,
-// except that one from before there were strings says nothing of them.
+// except that one from before there were strings, or a cut at their head, says nothing of those.
 fn read_design(text: Str) -> Design? {
   opened = try json.try_decode<Design>(text)
   given = try in_order(text)
   var whole = try in_order(json.encode(opened))
+  if head_fields.all(field => given.get("strings")?.get(field) is none) {
+    for field in head_fields { _ = whole.remove_at(["strings", field]) }
+  }
+
   if given.get("strings") is none { _ = whole.remove("strings") }
   if given == whole { opened } else { none }
 }

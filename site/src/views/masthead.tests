@@ -170,6 +170,49 @@ test "a file keeps its strings, and is refused if their housing depth is missing
   expect other.is_checked("Strings") and flights(other) == ["1100", "1800"]
 }
 
+// The quarter turn with its strings, as it was saved before their heads could be cut.
+const before_the_cut = """
+  \{
+    "width": 850, "rise_count": 15,
+    "route": \{"arrival": "right", "offset": 50, "flights": [1100, 1800], "turns": ["right"]},
+    "house": \{
+      "floor_height": 2783, "floor_thickness": 240, "room_x": 3600, "room_y": 2900,
+      "opening_x": 2700, "opening_y": 1550, "opening_left": 0, "opening_top": 0
+    },
+    "timber": \{"thickness": 40, "nosing": 30, "is_grain_along_front": false},
+    "limits": \{"headroom": 2000, "inner_end": 100, "going": 240, "rise": 190, "floor_at_foot": 700},
+    "strings": \{"is_on": true, "thickness": 50, "housing_depth": 20, "margin": 40}
+  }
+  """
+
+test "strings that were saved before the cut open without it, on the boards that they had" {
+  tab = open_tab("/")
+  if each(true, false) {
+    open(tab, before_the_cut)
+  } else {
+    tab.store(:local, "design", before_the_cut)
+    tab.reload()
+  }
+
+  tab.click("Stair")
+  expect tab.is_checked("Strings") and not tab.is_checked("Cut the head level")
+  expect tab.texts(css("#strings article header p"))
+    == ["2357 × 401 × 50", "1700 × 347 × 50", "3284 × 451 × 50", "2631 × 399 × 50"]
+}
+
+test "a file keeps its cut, and is refused if that's too far below the floor" {
+  tab = open_with(samples.cut_below(samples.quarter_turn_with_strings(), 30))
+  tab.click("Save")
+  saved = tab.downloads()[0].text()
+
+  other = open_tab("/", browser: "phone")
+  other.click("Stair")
+  open(other, saved.replace(`"below_floor":30`, `"below_floor":301`))
+  expect other.has_text(css("body"), "must be 0 to 300") and not other.is_checked("Strings")
+  open(other, saved)
+  expect other.is_checked("Cut the head level") and other.value("Below the upper floor") == "30"
+}
+
 test "a saved stair that can't be read isn't passed off as the sample" {
   tab = open_tab("/")
   expect tab.count(css(".alert")) == 0

@@ -298,6 +298,25 @@ view StringFields(strings: Strings) {
     <p class="note">
       "The width is clear between the strings. The margin is from a housing to the string's edge."
     </p>
+    <label>
+      "Cut the head level"
+      <input
+        type="checkbox"
+        role="switch"
+        checked={strings.is_head_cut}
+        on.change={change(it => it.strings.is_head_cut = checked)}
+      />
+    </label>
+    <label>
+      "Below the upper floor"
+      <input
+        type="number"
+        min="0"
+        max="300"
+        value={strings.below_floor}
+        on.change={change(it => it.strings.below_floor = value)}
+      />
+    </label>
   </fieldset>
 }
 

@@ -157,3 +157,25 @@ test "the strings are off at first, and are saved and undone like any measuremen
   enter(tab, "Housing depth", 26)
   expect tab.has_text(role(:alert), "25")
 }
+
+test "the cut is off at first, is saved and undone, and keeps its size while it's off" {
+  tab = open_tab("/")
+  tab.click("Stair")
+  (switch, size) = ("Cut the head level", "Below the upper floor")
+  expect not tab.is_checked(switch) and tab.value(size) == "0"
+
+  tab.click(switch)
+  enter(tab, size, 100)
+  tab.click("Undo")
+  expect tab.is_checked(switch) and tab.value(size) == "0"
+  tab.click("Redo")
+  tab.click(switch)
+  expect not tab.is_checked(switch) and tab.value(size) == "100"
+  tab.click("Undo")
+  tab.reload()
+  tab.click("Stair")
+  expect tab.is_checked(switch) and tab.value(size) == "100"
+
+  enter(tab, size, 301)
+  expect tab.has_text(role(:alert), "300")
+}
