@@ -95,3 +95,13 @@ pub fn between(line: [Vector], from: F64, to: F64) -> List<Vector> {
     + line.filter(point => from < point.x < to)
     + [Vector(to, height_at(line, to))]
 }
+
+// The same incline, but level from where it reaches a height.
+pub fn capped(line: [Vector], height: F64) -> List<Vector> {
+  next = line.find_where(point => point.y > height) else return line
+  end = Vector(line[line.size - 1].x, height)
+  if next == 0 { return [Vector(line[0].x, height), end] }
+  (from, to) = (line[next - 1], line[next])
+  bend = Segment(from, to).at((height - from.y) / (to.y - from.y))
+  line[..next] + [Vector(bend.x, height), end]
+}

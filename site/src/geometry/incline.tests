@@ -18,6 +18,14 @@ test "an incline is level beyond its ends" {
   expect height_at(line, 150.0) == 60.0
 }
 
+test "a capped incline turns level where it reaches the height, even on a plumb piece" {
+  line = [Vector(0.0, 10.0), Vector(100.0, 60.0), Vector(100.0, 90.0), Vector(200.0, 95.0)]
+  expect rounded(capped(line, 5.0)) == [(0, 5), (200, 5)]
+  expect rounded(capped(line, 30.0)) == [(0, 10), (40, 30), (200, 30)]
+  expect rounded(capped(line, 70.0)) == [(0, 10), (100, 60), (100, 70), (200, 70)]
+  expect capped(line, 95.0) == line
+}
+
 table Stride | run: F64 {
   nothing    | 0.0
   tiny       | 0.7

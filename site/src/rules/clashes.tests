@@ -35,6 +35,23 @@ test "a string may pass under the ceiling, and touch it" {
   expect named(design).size == 2
 }
 
+test "a string that's cut off at the ceiling passes under the upper floor" {
+  var design = samples.cut_below(samples.straight_with_strings(), 99)
+  (design.house.floor_thickness, design.route.offset) = (100, 49)
+  expect named(design) == [("Left 1", :upper_floor)]
+  design.strings.below_floor = 100
+  expect named(design).is_empty() and checks.inspect(set_out(design)).fits()
+}
+
+test "a cut that's held above the ceiling still strikes the upper floor" {
+  // It's wanted at 2500, and held at 2640.
+  var design = samples.cut_below(samples.straight_with_strings(), 300)
+  (design.house.floor_thickness, design.route.offset) = (161, 49)
+  expect named(design) == [("Left 1", :upper_floor)]
+  design.house.floor_thickness = 160
+  expect named(design).is_empty()
+}
+
 test "an outer mitre in the wall names both its strings" {
   var design = samples.quarter_turn_with_strings()
   design.route.flights[1] = 1801
@@ -73,6 +90,12 @@ test "strings are named rightly where they come close to the walls and the openi
   (house.room_x, house.room_y) =
     (house.room_x + 2 * (wider + apart), house.room_y + 2 * (wider + apart))
   design.route.offset += wider
+  expect_surveyed(design)
+}
+
+test "strings are named rightly where they're cut close to the ceiling" (seed: Int, spare: u8) {
+  var design = samples.cut_below(samples.lifelike(seed), 99 + Int(spare % 3))
+  (design.strings.is_on, design.house.floor_thickness) = (true, 100)
   expect_surveyed(design)
 }
 

@@ -106,6 +106,12 @@ pub fn Design.walking_inset(self) -> F64 {
   if @route.has_inner_edge() and @inset is some(inset) { F64(inset) } else { F64(@width) / 2.0 }
 }
 
+// The height above the lower floor at which the builder wants the strings cut off, if he does.
+pub fn Design.wanted_cut(self) -> Int? {
+  if not (@strings.is_on and @strings.is_head_cut) { return none }
+  @house.floor_height - @strings.below_floor
+}
+
 // How much room the stair takes on each side, outside its width.
 pub fn Design.string_room(self) -> Int {
   if @strings.is_on { @strings.thickness } else { 0 }

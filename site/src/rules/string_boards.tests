@@ -1,5 +1,7 @@
 import ../geometry/vector { Segment }
-import ./samples { Choices }
+import ./design { Design }
+import ./route { Route }
+import ./samples { Choices, cut_below }
 import ./stair { set_out }
 import ./survey
 
@@ -25,6 +27,26 @@ test "a straight stair's strings are mirror images, on boards of 4319 × 287" {
   }
 
   expect right.housing_marks()[0].start_along == 4319 - 125
+}
+
+fn sizes(design: Design) -> List<(Int, Int)> {
+  blanks(set_out(design)).map(it => (it.board.length, it.board.width))
+}
+
+test "a string that's cut has the smallest board round what's left" {
+  expect sizes(cut_below(samples.straight_with_strings(), 0)) == [(4287, 287), (4287, 287)]
+  expect sizes(cut_below(samples.straight_with_strings(), 100)) == [(4225, 287), (4225, 287)]
+
+  var design = cut_below(samples.quarter_turn_with_strings(), 30)
+  expect sizes(design) == [(2357, 401), (1700, 347), (3243, 446), (2578, 399)]
+  (design.route, design.strings.below_floor) = (Route(:right, 50, [2800, 100], [:right]), 100)
+  expect sizes(design) == [(4430, 447), (3875, 434), (1132, 323), (388, 100)]
+}
+
+test "a mitre's line stops at the cut" {
+  route = Route(:right, 50, [2800, 100], [:right])
+  it = blanks(set_out(cut_below(Design { ..samples.quarter_turn_with_strings(), route }, 100)))[3]
+  expect it.mitre_lines(50).map(line => line[1]) == [it.place(Vector(50.0, 2683.0))]
 }
 
 test "each string fits its board, and no board at another angle is smaller" (choices: Choices) {

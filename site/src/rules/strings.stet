@@ -14,7 +14,15 @@ import ./stair { Stair, Step }
 const run_on = 300.0
 
 // Its edges run the length of its face. The bottom one may begin below the floor.
-pub data String { face: Face, housings: List<Housing>, top: List<Vector>, bottom: List<Vector> }
+pub data String {
+  face: Face,
+  housings: List<Housing>,
+  top: List<Vector>,
+  bottom: List<Vector>,
+
+  // The height at which it's cut off level, if it is. That cut is then part of its top edge.
+  cut: Int? = none,
+}
 
 // One side of the stair, unrolled as if its faces were in one plane, so that its strings' edges
 // meet.
@@ -63,14 +71,30 @@ pub fn develop(stair: Stair) -> List<String> {
   })
 
   (left, right) = (unroll(stair, housed, :left), unroll(stair, housed, :right))
+  level = cut_level(stair)
   housed.map(string => {
     side = if string.face.name.side == :left { left } else { right }
-    String {
+    whole = String {
       ..string,
       top: part_on(string.face, side.top),
       bottom: part_on(string.face, side.bottom),
     }
+
+    if level is some(height) { cut_off(whole, height) } else { whole }
   })
+}
+
+// The height at which the strings are cut off. It's no lower than the margin above the top tread,
+// whatever is wanted, and is the same for all of them, so that their edges still meet.
+pub fn cut_level(stair: Stair) -> Int? {
+  wanted = try stair.design.wanted_cut()
+  top_tread = stair.steps[stair.steps.size - 1].level
+  max(wanted, top_tread + stair.design.strings.margin)
+}
+
+fn cut_off(take string: String, height: Int) -> String {
+  if not string.top.any(point => point.y > F64(height) + polygon.hair) { return string }
+  String { ..string, top: incline.capped(string.top, F64(height)), cut: height }
 }
 
 spec fn tongue(stair: Stair, step: Step, face: Face) -> Housing? {

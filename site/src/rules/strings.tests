@@ -1,7 +1,8 @@
 import ../geometry/vector { Segment }
-import ./design { Design, Strings, Timber }
+import ./checks
+import ./design { BelowFloor, Design, Strings, Timber }
 import ./route { Route }
-import ./samples { Choices }
+import ./samples { Choices, cut_below }
 import ./stair { set_out }
 import ./survey
 
@@ -132,8 +133,11 @@ test "a lifelike stair's edges stay close to its steps" (seed: Int, sizes: Strin
 test "a straight stair's edges are parallel, and no other pitch brings them closer" (
   choices: Choices,
 ) {
-  design = Design { ..choices.with_strings(), route: Route(:right, 0, [choices.first], []) }
+  var design = Design { ..choices.with_strings(), route: Route(:right, 0, [choices.first], []) }
   expect_sound_edges(design)
+
+  // The next tests hold a string that's cut up against this whole one.
+  design.strings.is_head_cut = false
   string = develop(set_out(design))[0]
   expect string.top.size == 2 and string.bottom.size == 2
   (top, bottom) = (pieces(string.top)[0], pieces(string.bottom)[0])
@@ -149,5 +153,102 @@ test "a straight stair's edges are parallel, and no other pitch brings them clos
       needed = polygon.bounds(corners.map(corner => corner.seen_along(along))).extent().y
       expect apart < needed + 2.0 * F64(design.strings.margin) + 0.001
     }
+  }
+}
+
+fn cuts(design: Design) -> List<Int?> { develop(set_out(design)).map(string => string.cut) }
+
+test "a straight stair's strings are cut level as worked out by hand" {
+  // The top edge ends at 2851.2, and each 100 lower is 125 further back.
+  (below, height, start) = each((0, 2800, 3186), (100, 2700, 3061), (160, 2640, 2986))
+  for string in develop(set_out(cut_below(samples.straight_with_strings(), below))) {
+    expect string.cut == height
+    expect string.outline(50).map(corner => (polygon.round(corner.x), polygon.round(corner.y)))
+      == [(0, 0), (144, 0), (3250, 2485), (3250, height), (start, height), (0, 251)]
+  }
+}
+
+test "every string that reaches above the level is cut, in whichever flight" {
+  var design = cut_below(samples.quarter_turn_with_strings(), 30)
+  expect cuts(design) == [none, none, 2753, 2753]
+
+  (design.route, design.strings.below_floor) = (Route(:right, 50, [2800, 100], [:right]), 100)
+  expect cuts(design) == [none, 2683, 2683, 2683]
+  expect develop(set_out(design))[3].top == [Vector(0.0, 2683.0), Vector(100.0, 2683.0)]
+}
+
+test "a cut is held the margin above the top tread, if a lower one is wanted" {
+  // Step 13 is at 2600.
+  (below, margin, height) =
+    each((159, 40, 2641), (161, 40, 2640), (200, 20, 2620), (300, 40, 2640), (300, 100, 2700))
+  var design = cut_below(samples.straight_with_strings(), below)
+  design.strings.margin = margin
+  expect cuts(design) == [height, height]
+  expect_sound_edges(design)
+}
+
+test "with rises that are lower than the margin, the cut is held above the upper floor" {
+  var design = cut_below(samples.straight_with_strings(), 0)
+  (design.house.floor_height, design.rise_count, design.strings.margin) = (1000, 25, 100)
+  expect cuts(design) == [1060, 1060]
+  expect_sound_edges(design)
+}
+
+test "the lowest cut leaves every housing its margin where a flight is tiny" {
+  route = Route(:right, 50, [each(0, 1, 2800), each(0, 1, 30, 100)], [:right])
+  design = Design { ..samples.quarter_turn_with_strings(), route, spread: each(0, 6) }
+  expect_sound_edges(cut_below(design, 300))
+  expect_cut_from_whole(cut_below(design, 300))
+}
+
+test "a cut takes off all that's above its level, and nothing else" (
+  choices: Choices,
+  below: BelowFloor,
+) {
+  expect_cut_from_whole(cut_below(choices.with_strings(), below))
+}
+
+// Saws through each whole string's outline, where the code levels its top edge.
+fn expect_cut_from_whole(design: Design) {
+  wholes =
+    develop(set_out(Design { ..design, strings: Strings { ..design.strings, is_head_cut: false } }))
+  var level = design.house.floor_height - design.strings.below_floor
+  for housing in wholes.flat_map(string => string.housings) {
+    level = max(level, housing.top + design.strings.margin)
+  }
+
+  for i, string in develop(set_out(design)) {
+    whole = wholes[i].outline(design.strings.thickness)
+    expect wholes[i].cut is none
+    if whole.all(corner => corner.y <= F64(level) + 0.01) {
+      expect string == wholes[i]
+      continue
+    }
+
+    expect string == String { ..wholes[i], top: string.top, cut: level }
+    sawn = polygon.clip(whole, point => F64(level) - point.y)
+    outline = string.outline(design.strings.thickness)
+    expect lies_on(outline, sawn) and lies_on(sawn, outline)
+  }
+}
+
+// An outline is tidied to within a hair.
+fn lies_on(one: [Vector], other: [Vector]) -> Bool {
+  survey.sides(one)
+    .flat_map(side => [side.from, side.at(0.5)])
+    .all(point => survey.sides(other).any(side => survey.distance(side, point) < 0.02))
+}
+
+test "the cut changes no step or tread, and with strings off changes nothing" (
+  choices: Choices,
+  below: BelowFloor,
+) {
+  design = Design { ..choices.design(), strings: Strings { ..choices.strings, is_head_cut: false } }
+  (whole, cut) = (set_out(design), set_out(cut_below(design, below)))
+  expect cut.rises == whole.rises and cut.steps == whole.steps
+  expect boards.treads(cut) == boards.treads(whole)
+  expect checks.inspect(cut).readings == checks.inspect(whole).readings
+  if not design.strings.is_on {
+    expect checks.inspect(cut) == checks.inspect(whole) and develop(cut).is_empty()
   }
 }
