@@ -62,3 +62,14 @@ test "strings follow the treads in the list, its totals and the spreadsheet" {
   tab.click("Strings")
   expect row(tab, 1)[5] == "900 × 280" and tab.texts(css(".total"))[0].starts_with("13 boards")
 }
+
+test "strings that are cut have their shorter boards in the list, its totals and the spreadsheet" {
+  tab = open_with(samples.cut_below(samples.straight_with_strings(), 100))
+  expect row(tab, 14)[5] == "4225 × 287 × 50" and row(tab, 15)[5] == "4225 × 287 × 50"
+
+  // The treads are still 3.3934 m², and the strings 2.4252 m².
+  expect tab.texts(css(".total")) == ["15 boards, 5.82 m², 0.257 m³"]
+  tab.click("Download CSV")
+  expect tab.downloads()[0].text().lines()[14..]
+    == ["Left 1,,,,,4225,287,50", "Right 1,,,,,4225,287,50"]
+}

@@ -5,7 +5,9 @@ import widgets/tabs
 import ../geometry/polygon
 import ../rules/design { Design, House, Limits, Strings, widest_spread }
 import ../rules/route { Edge, Hand, Route, most_turns }
+import ../rules/strings { cut_level }
 import ../workshop { change }
+import ./wording
 
 table Topic | title: Str {
   house     | "House"
@@ -317,6 +319,9 @@ view StringFields(strings: Strings) {
         on.change={change(it => it.strings.below_floor = value)}
       />
     </label>
+    if cut_level(workshop.layout) is some(height) {
+      <p class="note head-cut">{wording.head_cut(workshop.current, height)}</p>
+    }
   </fieldset>
 }
 

@@ -51,3 +51,16 @@ test "every string is in the room, and one that's named is marked" with test_tab
     expect (tab.count(css("#model .faulty[data-string='{name}']")) > 0) == is_named
   }
 }
+
+test "a string that's cut is cut in the room" {
+  stair = set_out(samples.cut_below(samples.straight_with_strings(), 100))
+  (camera, string) = (Camera(stair, 0.0), strings.develop(stair)[0])
+  slice = camera.slice(stair, string, stair.steps[12]) else panic("it reaches the top step")
+  side = points_of(slice.side)
+  highest = side.filter(point => point.y < polygon.bounds(side).low.y + 0.01)
+  expect highest.size == 2
+  for i, along in [3250.0, 3061.0] {
+    seen = camera.frame.place(camera.project(string.face.at(along), 2700))
+    expect samples.is_at(highest[i], seen.x, seen.y)
+  }
+}

@@ -13,6 +13,7 @@ import ./drafting { Frame }
 import ./lettering { BoardFigures }
 import ./step_sheets { Marks }
 import ./template
+import ./wording
 
 // The most room that a board has on its sheet.
 const largest_board = Vector(760.0, 300.0)
@@ -71,6 +72,9 @@ pub view StringSheets(design: Design, report: Report, blanks: List<Blank>) {
           "The lower end is {cut(face.lower, @thickness)}. The upper end is {cut(face.upper, @thickness)}. "
           "Housings are {design.timber.thickness} high and {design.strings.housing_depth} deep."
         </p>
+        if blank.string.cut is some(height) {
+          <p class="note head-cut">{wording.head_cut(design, height)}</p>
+        }
         <div class="tables">
           <div class="housings">
             <Housings marks={blank.housing_marks()} label="Housings of {name}"/>

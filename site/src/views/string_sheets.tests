@@ -1,7 +1,7 @@
 import test_tabs { BrowserTab, css, open_tab }
 import ../rules/route { Route }
 import ../rules/samples
-import ./helpers { open_with, points_of }
+import ./helpers { enter, open_with, points_of, verdict }
 
 with test_tabs
 
@@ -92,4 +92,79 @@ test "a string's template has its outline and its housings, at full size" {
   expect outlines == [[251, 4162, 366, 3978, 144]]
   expect slots.size == 13 and slots[12] == [250, 40, 250, 40]
   expect slots[..12].all(slot => slot == [280, 40, 280, 40])
+}
+
+fn board_sizes(tab: BrowserTab) -> List<Text> { tab.texts(css("#strings article header p")) }
+
+// The length of each side, from the table of corners.
+fn side_lengths(tab: BrowserTab, name: Str) -> List<Text> {
+  tab.texts(on_sheet(name, ".corners td")).chunks(5).map(row => row[4])
+}
+
+test "a straight stair's sheets follow the cut, its size, its switch and undo" {
+  tab = open_with(samples.straight_with_strings())
+  tab.click("Stair")
+  tab.click("Cut the head level")
+  expect tab.texts(css("#strings .head-cut"))
+    == List.filled(2, "The head is cut level, 2800 above the lower floor.")
+  expect side_lengths(tab, "Left 1") == ["144", "3978", "315", "64", "4080", "251"]
+  expect side_lengths(tab, "Right 1") == ["251", "4080", "64", "315", "3978", "144"]
+  expect board_sizes(tab) == List.filled(2, "4287 × 287 × 50") and verdict(tab) == ["It fits."]
+
+  enter(tab, "Below the upper floor", 100)
+  expect side_lengths(tab, "Left 1") == ["144", "3978", "215", "189", "3920", "251"]
+  expect board_sizes(tab) == List.filled(2, "4225 × 287 × 50")
+
+  tab.click("Cut the head level")
+  expect side_lengths(tab, "Left 1").size == 5 and tab.count(css(".head-cut")) == 0
+  expect board_sizes(tab) == List.filled(2, "4319 × 287 × 50")
+
+  tab.click("Undo")
+  expect tab.texts(css("#strings .head-cut"))
+    == List.filled(2, "The head is cut level, 2700 above the lower floor.")
+}
+
+test "only a string that's cut has the cut on its sheet" {
+  tab = open_with(samples.cut_below(samples.quarter_turn_with_strings(), 30))
+  said: List<Text> = ["The head is cut level, 2753 above the lower floor."]
+  expect ["Left 1", "Right 1", "Left 2", "Right 2"].map(
+    name => tab.texts(on_sheet(name, ".head-cut"))
+  ) == [[], [], said, said]
+  expect board_sizes(tab)
+    == ["2357 × 401 × 50", "1700 × 347 × 50", "3243 × 446 × 50", "2578 × 399 × 50"]
+  expect tab.is_visible("254.8")
+}
+
+test "a cut that's held above the top tread says so, by its field and on the sheets" {
+  tab = open_with(samples.cut_below(samples.straight_with_strings(), 160))
+  tab.click("Stair")
+  place = "The head is cut level, 2640 above the lower floor."
+  expect tab.texts(css(".head-cut")) == List<Text>.filled(3, place)
+
+  enter(tab, "Below the upper floor", 300)
+  reason = "That's 140 higher than you asked, to keep the margin of 40 above the top tread."
+  expect tab.texts(css(".head-cut")) == List.filled(3, "{place} {reason}")
+
+  tab.click("Strings")
+  expect tab.count(css(".head-cut")) == 0
+}
+
+test "a cut string's drawing and template have the same shape, on the same board" {
+  tab = open_with(samples.cut_below(samples.straight_with_strings(), 100))
+  tab.click("Full-size template of Left 1")
+  text = tab.downloads()[0].text()
+  expect text.contains(`width="4245mm" height="307mm"`)
+  line = text.lines().first_where(it => it.contains(`stroke="black"`)) else panic("it's drawn")
+  full_size = points_of(line.split('"').list()[1])
+  expect polygon.sides(full_size).map(side => polygon.round(side.length()))
+    == [144, 3978, 215, 189, 3920, 251]
+
+  [drawn, board] = [".sawn", ".board"].map(
+    part => points_of(tab.attribute(on_sheet("Left 1", part), "d") else panic("it's drawn"))
+  ) else panic("there are two")
+  scale = (board[1].x - board[0].x) / 4225.0
+  expect drawn.size == 6
+  for i, corner in full_size {
+    expect samples.is_at(drawn[i] - board[0], corner.x * scale, corner.y * scale)
+  }
 }

@@ -1,6 +1,6 @@
 // Puts a stair's figures and faults into words.
 import ../rules/checks { Fault, Flaw, Report }
-import ../rules/design { Limits }
+import ../rules/design { Design, Limits }
 import ../rules/faces { Name }
 import ../rules/stair { Stair }
 
@@ -23,6 +23,16 @@ pub fn rise(stair: Stair) -> Text {
 pub fn going(stair: Stair) -> Text {
   tenths = stair.steps[0].going / 100
   "{tenths / 10}.{tenths % 10}"
+}
+
+// Where the strings are cut off, and why, if that isn't where the builder wanted.
+pub fn head_cut(design: Design, height: Int) -> Text {
+  place = "The head is cut level, {height} above the lower floor."
+  if design.wanted_cut() is some(wanted) and wanted < height {
+    "{place} That's {height - wanted} higher than you asked, to keep the margin of {design.strings.margin} above the top tread."
+  } else {
+    place
+  }
 }
 
 // What's wrong, and what to try.
