@@ -132,8 +132,10 @@ moves nothing: the width is clear between them, and they stand outside it.
 - **A string's board** is always the rectangle of least area, mitres included.
 - **A string is named** if any of it is in a wall, or else if it rises above the ceiling outside the
   opening. A half turn's well has to be as wide as two strings. Touching is allowed.
-- **With no top flight,** the last inner string stands past the opening's edge, and so is named.
-- Dragged flights cling by the strings' outsides, and the search leaves room for them.
+- **With no top flight,** the last inner string stands past the opening's edge, and so is named, unless
+  it's cut off no higher than the ceiling.
+- Dragged flights cling by the strings' outsides, and the search leaves room for them. If the cut can be
+  as low as the ceiling, it also tries the treads against the opening's edges, and so takes longer.
 
 ## The code
 

@@ -76,9 +76,11 @@ fn slopes(design: Design) -> List<(RiseCount, Int)> {
 fn placings(design: Design, turns: [Hand]) -> List<Route> {
   edge = design.route.arrival
   spare = polygon.round(design.house.opening().extent().dot(edge.along())) - design.width
-  (near, far) = (design.string_room(), spare - design.string_room())
-  offsets: List<Int> = if near == far { [near] } else { [near, far] }
-  var routes = offsets.map(offset => Route(edge, offset, List.filled(turns.size + 1, 0), turns))
+  var routes = List<Route>()
+  for offset in Set.of(gaps_at_opening(design).flat_map(gap => [gap, spare - gap])) {
+    routes.push(Route(edge, offset, List.filled(turns.size + 1, 0), turns))
+  }
+
   for index in reverse 1..=turns.size {
     routes = routes.flat_map(route => stretches(Design { ..design, route }, index))
   }
@@ -86,14 +88,25 @@ fn placings(design: Design, turns: [Hand]) -> List<Route> {
   routes
 }
 
+// What to leave between the treads and the opening's edge. Strings that are cut off at the ceiling
+// or below it need nothing, but that takes a last rise with room for the floor and the margin.
+fn gaps_at_opening(design: Design) -> List<Int> {
+  house = design.house
+  may_pass_under = design.wanted_cut() is some(height)
+    and height <= house.ceiling()
+    and house.floor_thickness + design.strings.margin <= min(design.limits.rise, steepest_rise)
+  if may_pass_under { [design.string_room(), 0] } else { [design.string_room()] }
+}
+
 // A flight may be short, or long enough to put the turn below it against the opening's edge or the
 // wall, with its string.
 fn stretches(design: Design, index: Int) -> List<Route> {
   (flight, width) = (Course(design).flights[index], design.width + design.string_room())
-  to_edge = length_to(design.house.opening(), flight, width)
+  to_edges = gaps_at_opening(design)
+    .map(gap => length_to(design.house.opening(), flight, design.width + gap))
   to_wall = length_to(design.house.room(), flight, width)
   var routes = List<Route>()
-  for length in Set.of([to_edge, to_wall, to_edge * 2 / 3, 600, 250, 0]) {
+  for length in Set.of(to_edges + [to_wall, to_edges[0] * 2 / 3, 600, 250, 0]) {
     if length > to_wall { continue }
     routes.push(design.route.with_flight(index, max(length, shortest_with_strings(design, index))))
   }

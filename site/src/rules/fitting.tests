@@ -114,3 +114,31 @@ test "with the thickest strings, even the smallest house gets a stair of every s
   house = House { room_x: 500, room_y: 500, opening_x: 500, opening_y: 500 }
   expect propose(Design { house, strings: Strings { is_on: true, thickness: 80 } }).size == 7
 }
+
+test "strings that are cut at the ceiling get a stair that fills the opening's width" {
+  var design = samples.cut_below(samples.straight_with_strings(), 100)
+  (design.house.floor_thickness, design.house.opening_y) = (100, 900)
+  found = best(design)
+  expect found.report.fits() and found.stair.design.route.offset == 0
+  expect found.stair.design.strings == design.strings
+
+  design.strings.below_floor = 99
+  expect not best(design).report.fits()
+}
+
+test "strings that are cut at the ceiling get a half turn that fills the opening" {
+  house = House {
+    floor_thickness: 100,
+    room_x: 3400,
+    room_y: 2000,
+    opening_x: 2200,
+    opening_y: 1800,
+    opening_left: 100,
+    opening_top: 100,
+  }
+
+  design = Design { house, strings: Strings { is_on: true }, limits: Limits { inner_end: 70 } }
+  found = best(samples.cut_below(design, 100))
+  expect found.report.fits() and found.stair.design.route.is_half_turn()
+  expect not best(design).report.fits()
+}
