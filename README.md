@@ -50,8 +50,10 @@ likewise for the cut at their head. Ctrl+Z undoes a change, or an entry that's s
 | Any step that's short of headroom is named. | A step with a corner under the ceiling gets its own headroom, which is no more than there is over its tread, and no less than over the next. Any other step above the first is called open. A step is named if its headroom is under the limit, and not otherwise. | The step's outline, where its headroom falls within that one rise, and the headroom over the stride up to the first step. |
 | Any step that's too narrow at its inner end is named. | Each step is measured between its own two edges, and is named if that's under the limit, and not otherwise. | Measuring and rounding the distance between two edges. |
 | Every tread's end has its housing, at its step's height and exactly its tongue's size, and there's no other housing. | Each string has the housing that was found for each tread, and no other. Each is at its step's height, and as high as a tread is thick. | Finding where a tread meets a face, and that its tongue has the housing's shape. |
-| No housing comes nearer than the margin to its string's top or bottom edge. | | All of it, to a fiftieth of a millimeter. |
+| No housing comes nearer than the margin to its string's top or bottom edge. | The height that's given for a cut at the head is at least the margin above every housing. | The edges as they're sawn, that cut included, to a fiftieth of a millimeter. |
 | A stair that's said to fit has no string in a wall or the upper floor. | Every face has a string. A stair that fits has no corner of a string's footprint past a wall, no string that was found to strike the upper floor, and no well narrower than two strings. Any string that's found at fault is named. | Where the faces and footprints lie, finding whether a string strikes the upper floor, and that no other string is named. |
+| With the head cut level, every string that reaches above the level is cut off there. | The level is the one that you asked for, or else just the margin above the top tread. No point of a top edge is over a hundredth of a millimeter above it. | That nothing more is cut off, and that the drawing, the template and the board are all of that shape. |
+| With that switch or the strings off, nothing is cut. The cut changes no rise, going, headroom, inner end or tread. | With either off, there's no level, and no string is said to be cut. | That the figures stay as they were. |
 
 It's also proved that a stair that's said to fit has no rise, going, measured headroom or measured
 inner end past your limits, and that no step's figure is below the least headroom or the narrowest
@@ -73,6 +75,7 @@ nosing strip, that it fits its board with none smaller at any whole degree, and 
 isn't mirrored. Tight half turns are also tried with the opening's edge across their well, and nosing
 strips on goings of up to 390. With strings, they probe for timber in and around every housing, measure
 from each housing to the sawn edges, and walk round each string to find the walls and the ceiling.
+They compare each string that's cut with the whole one, sawn through at the level.
 
 ## How things are measured
 
@@ -118,10 +121,10 @@ moves nothing: the width is clear between them, and they stand outside it.
 - **A tongue** fills each housing, square to the face. At an inner corner two tongues meet on the mitre.
   At an outer one they leave a notch, as deep as the housings. A tread's board includes its tongues.
 - **A string's edges** stay at least the margin from every housing, in any direction. On a straight stair
-  they're the closest two parallel lines that do. On any other they bend with the steps, leaving out
-  bends of 3 or less, and meet the next string's on the face. From there they run level through an outer
-  mitre. Behind an inner one they keep their own slopes, so the backs may need trimming. The stair's two
-  ends are cut plumb, and whatever would be below the lower floor is cut off level.
+  they're the closest two parallel lines that do, up to any cut at the head. On any other they bend with
+  the steps, leaving out bends of 3 or less, and meet the next string's on the face. From there they run
+  level through an outer mitre. Behind an inner one they keep their own slopes, so the backs may need
+  trimming. The stair's two ends are cut plumb, and whatever would be below the lower floor is cut off level.
 - **Cut the head level** saws off whatever is above one level, from 0 to 300 below the upper floor, on
   every string that reaches above it, in any flight. The rest of each outline stays where it is. The
   room, the drawings, the templates, the boards, the checks and the search all have the strings as cut.

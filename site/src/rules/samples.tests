@@ -4,7 +4,8 @@ import ../geometry/polygon { Bounds }
 import ../geometry/vector { Segment, Vector }
 import ./course { Course }
 import ./design {
-  BelowFloor, Design, House, Inset, Limits, RiseCount, Spread, Strings, Timber, Width, widest_spread,
+  BelowFloor, Design, House, Inset, Limits, RiseCount, Spread, Strings, Timber, Width,
+  widest_spread,
 }
 import ./route { Edge, FlightLength, Hand, Offset, Route }
 import ./stair { Stair, set_out }

@@ -57,6 +57,19 @@ pub fn develop(stair: Stair) -> List<String> {
     }
   }
 
+  // A string is only cut at the stair's one level, which leaves each of its housings the margin.
+  claim every string in result {
+    if string.cut is some(height) {
+      cut_level(stair) == height
+        and every slot in string.housings { slot.top + stair.design.strings.margin <= height }
+    }
+  }
+
+  // No top edge is left standing above that level.
+  claim if cut_level(stair) is some(height) {
+    every string in result { not reaches_above(string, height) }
+  }
+
   faces = faces_of(stair.design, stair.course)
   if faces.is_empty() { return [] }
 
@@ -87,9 +100,28 @@ pub fn develop(stair: Stair) -> List<String> {
 // The height at which the strings are cut off. It's no lower than the margin above the top tread,
 // whatever is wanted, and is the same for all of them, so that their edges still meet.
 pub fn cut_level(stair: Stair) -> Int? {
+  spec sizes = stair.design.strings
+  spec asked = stair.design.house.floor_height - sizes.below_floor
+  claim (result is not none) == (sizes.is_on and sizes.is_head_cut)
+
+  // No tread comes within the margin of it.
+  claim if result is some(height) {
+    every step in stair.steps { step.level + sizes.margin <= height }
+  }
+
+  // It's where the builder asked, or else just high enough for some tread's margin.
+  claim if result is some(height) {
+    height == asked
+      or (height > asked and any step in stair.steps { step.level + sizes.margin == height })
+  }
+
   wanted = try stair.design.wanted_cut()
   top_tread = stair.steps[stair.steps.size - 1].level
   max(wanted, top_tread + stair.design.strings.margin)
+}
+
+spec fn reaches_above(string: String, height: Int) -> Bool {
+  any point in string.top { point.y > F64(height) + 0.01 }
 }
 
 fn cut_off(take string: String, height: Int) -> String {
