@@ -191,6 +191,13 @@ fn string_faults(stair: Stair) -> List<Fault> {
     clashing = developed.filter(string => clash_of(stair.design, string) == clash)
     names = clashing.map(string => string.face.name)
     if not names.is_empty() { faults.push(:strings(clash, names)) }
+
+    // Without this step, the proof takes a long search.
+    prove every string in developed {
+      if clash_of(stair.design, string) == clash {
+        is_string_named(faults, clash, string.face.name)
+      }
+    }
   }
 
   if clashes.is_well_too_narrow(stair.design) { faults.push(:well_too_narrow) }
