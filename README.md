@@ -43,27 +43,28 @@ likewise for the cut at their head. Ctrl+Z undoes a change, or an entry that's s
 
 ## The rules
 
+The proofs are about the figures that are worked out. They don't cover how the page draws or prints them,
+or a calculation that stops with an error. The terms are explained in the next two sections.
+
 | Rule | Proved | Only tested |
 |-|-|-|
 | The rises add up exactly to the floor height, and differ by at most a millimeter. | All of it, and that each step's height is the sum of the rises up to it. | |
-| Every step has the same depth along the walking line. | The goings are equal to the micrometer, and add up to the flights and a quarter circle for each turn, to within 0.03 mm. The steps' marks on the line are a going apart, and each step's back edge is the next one's front. | Where the line lies on the plan, and that each edge crosses it at its mark. |
-| Any step that's short of headroom is named. | A step with a corner under the ceiling gets its own headroom, which is no more than there is over its tread, and no less than over the next. Any other step above the first is called open. A step is named if its headroom is under the limit, and not otherwise. | The step's outline, where its headroom falls within that one rise, and the headroom over the stride up to the first step. |
-| Any step that's too narrow at its inner end is named. | Each step is measured between its own two edges, and is named if that's under the limit, and not otherwise. | Measuring and rounding the distance between two edges. |
-| Every tread's end has its housing, at its step's height and exactly its tongue's size, and there's no other housing. | Each string has the housing that was found for each tread, and no other. Each is at its step's height, and as high as a tread is thick. | Finding where a tread meets a face, and that its tongue has the housing's shape. |
-| No housing comes nearer than the margin to its string's top or bottom edge. | The height that's given for a cut at the head is at least the margin above every housing. | The edges as they're sawn, that cut included, to a fiftieth of a millimeter. |
-| A stair that's said to fit has no string in a wall or the upper floor. | Every face has a string. A stair that fits has no corner of a string's footprint past a wall, no string that was found to strike the upper floor, and no well narrower than two strings. Any string that's found at fault is named. | Where the faces and footprints lie, finding whether a string strikes the upper floor, and that no other string is named. |
-| With the head cut level, every string that reaches above the level is cut off there. | The level is the one that you asked for, or else just the margin above the top tread. No point of a top edge is over a hundredth of a millimeter above it. | That nothing more is cut off, and that the drawing, the template and the board are all of that shape. |
-| With that switch or the strings off, nothing is cut. The cut changes no rise, going, headroom, inner end or tread. | With either off, there's no level, and no string is said to be cut. | That the figures stay as they were. |
+| Every step has the same depth along the walking line. | The goings are equal, and add up to the walking line's length, to within 0.03 mm. Each step begins where the last one ends. | Where the line lies on the plan, and that the steps' edges cross it a going apart. |
+| Any step that's short of headroom is named. | A step is named if its headroom figure is under your limit, and not otherwise. Every step with a corner under the ceiling has such a figure, which is between the clear height over its own tread and that over the next. | The step's outline, the exact figure within that one rise, and the headroom over the stride up to the first step. |
+| Any step that's too narrow at its inner end is named. | A step is named if the distance measured between its own two edges is under your limit, and not otherwise. | Measuring and rounding that distance. |
+| Every tread's end has its housing, at its step's height and exactly its tongue's size, and there's no other housing. | Wherever a tread was found to meet a string, there's a housing, and there's no other. Each is at its step's height, and as high as a tread is thick. | Finding where a tread meets a string, and that its tongue has the housing's shape. |
+| No housing comes nearer than the margin to its string's top or bottom edge. | Only that the height of a level cut at the head is at least the margin above every housing. | The margin to the edges as they're sawn. **It's known to fail** at the bottom edge on a few very short half turns, by up to 7 mm in those tried (bug 1 in REVIEWS.md). |
+| A stair that's said to fit has no string in a wall or the upper floor. | Any string that's found in a wall or the upper floor is named, and the stair isn't said to fit. A string is always found if a corner of it on the plan is past a wall. No stair fits with a well narrower than two strings. | Which strings a stair has and where they stand, finding those that strike the upper floor, and that no other string is named. |
+| With the head cut level, every string that reaches above the level is cut off there. | The level is the one that you asked for, unless that's lower than the margin above the top tread, when it's raised to just that. No string's top edge is left above it, to within 0.01 mm. | That nothing more is cut off, and that the drawing, the template and the board all have the shape as it's cut. |
+| With the cut or the strings switched off, nothing is cut. The cut changes no rise, going, headroom, inner end or tread. | With either off, no string is given a height to be cut at. | That the strings' shapes are then as they were, and that the cut changes none of those figures. |
 
-It's also proved that a stair that's said to fit has no rise, going, measured headroom or measured
-inner end past your limits, and that no step's figure is below the least headroom or the narrowest
-inner end. The proofs stop at the figures that the page is given to draw, and say nothing of a
-calculation that panics.
+Two more things are proved. A stair that's said to fit has no rise, going, headroom figure or inner end
+figure past your limits. And no step's figure is less than the "Least headroom" or the "Narrowest inner end".
 
 **Checked at run time:** each number's range, and that the flights and turns make a route, whenever a
 design is typed, opened or read from the browser's storage.
 
-**Only tested:** the table's last column, that a stair within your limits is said to fit, steps in walls,
+**Also only tested:** that a stair within your limits is said to fit, steps in walls,
 the floor at the foot, the treads, the strings' shapes, their boards and templates, dragging, undo, the
 search, saving, and all that the page draws or says.
 
