@@ -1,6 +1,6 @@
 import ../geometry/vector { Segment }
 import ./checks
-import ./design { BelowFloor, Design, Strings, Timber }
+import ./design { BelowFloor, Design, House, Strings, Timber }
 import ./route { Route }
 import ./samples { Choices, cut_below }
 import ./stair { set_out }
@@ -80,6 +80,36 @@ test "a string that's too short to house anything still has a shape" {
 
   expect develop(set_out(design)).any(string => string.housings.is_empty())
   expect_sound_edges(design)
+}
+
+test "a bottom edge that's plumb just at a mitre leaves step 1's housing its margin" {
+  design = Design {
+    house: House { floor_height: 1110 },
+    route: Route(:right, 50, [0, 120, 100], [:right, :right]),
+    width: 900,
+    rise_count: 6,
+    spread: 3,
+    timber: Timber { nosing: 50 },
+    strings: Strings { is_on: true, margin: 70 },
+  }
+
+  expect_sound_edges(design)
+  string = develop(set_out(design)).first_where(it => it.face.name.text() == "Right 2")
+    else panic("the well has a string")
+  lowest = string.housings[0]
+  expect (lowest.step, lowest.from(), lowest.to(), lowest.top) == (1, 0.0, 50.0, 185)
+}
+
+test "a bottom edge that's plumb just at its square end leaves step 1's housing its margin" {
+  expect_sound_edges(Design {
+    house: House { floor_height: 1000 },
+    route: Route(:right, 0, [0, 100, 0], [:right, :right]),
+    width: 800,
+    rise_count: 5,
+    spread: 0,
+    timber: Timber { nosing: 50 },
+    strings: Strings { is_on: true, margin: 50 },
+  })
 }
 
 fn expect_sound_edges(design: Design) {
