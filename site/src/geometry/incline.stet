@@ -89,8 +89,17 @@ pub fn height_at(line: [Vector], x: F64) -> F64 {
   Segment(from, to).at((x - from.x) / (to.x - from.x)).y
 }
 
-// The part from one x to another.
-pub fn between(line: [Vector], from: F64, to: F64) -> List<Vector> {
+// The parts of a top edge and a bottom one, from one x to another.
+pub fn edges_between(
+  top: [Vector],
+  bottom: [Vector],
+  from: F64,
+  to: F64,
+) -> (List<Vector>, List<Vector>) {
+  (between(top, from, to), between(bottom, from, to))
+}
+
+fn between(line: [Vector], from: F64, to: F64) -> List<Vector> {
   [Vector(from, height_at(line, from))]
     + line.filter(point => from < point.x < to)
     + [Vector(to, height_at(line, to))]

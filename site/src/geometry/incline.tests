@@ -35,22 +35,54 @@ table Stride | run: F64 {
   long       | 2000.0
 }
 
-test "an incline keeps its margin, however its points bend" (
-  strides: List<(Stride, u8)>,
-  extra: u8,
-) {
+fn pieces_of(line: [Vector]) -> List<Segment> { polygon.sides(line)[..line.size - 1] }
+
+fn climb(strides: [(Stride, u8)]) -> List<Vector> {
   var points: List<Vector> = [Vector {}]
   for (stride, rise) in strides + [(Stride.usual, u8(150))] {
     points.push(points[points.size - 1] + Vector(stride.run, 33.0 + F64(rise)))
   }
 
-  margin = 20.0 + F64(extra % 81)
+  points
+}
+
+test "an incline keeps its margin, however its points bend" (
+  strides: List<(Stride, u8)>,
+  extra: u8,
+) {
+  (points, margin) = (climb(strides), 20.0 + F64(extra % 81))
   line = over(points, margin)
-  pieces = polygon.sides(line)[..line.size - 1]
+  pieces = pieces_of(line)
   expect pieces.all(piece => piece.to.x >= piece.from.x and piece.to.y >= piece.from.y)
   for point in points {
     gap = pieces.map(piece => piece.distance_to(point)).min() else panic("it has a piece")
     expect height_at(line, point.x) > point.y
     expect margin - 1e-6 <= gap <= 1.42 * (margin + 2.0 * slack)
+  }
+}
+
+type FewStrides = List<(Stride, u8)> where it.size <= 6
+
+test "edges keep their margin and meet, wherever they're parted" (strides: FewStrides, extra: u8) {
+  (points, margin) = (climb(strides), 20.0 + F64(extra % 81))
+  (top, bottom) = (over(points, margin), under(points, margin))
+  (start, end) = (bottom[0].x, top[top.size - 1].x)
+
+  // Only at a bend, or right beside one, is there any doubt which piece an end belongs to.
+  aside = each(0.0, -0.005, 0.005, -0.5, 0.5)
+  for bend in top + bottom {
+    joint = bend.x + aside
+    if not (start + 1.0 < joint < end - 1.0) { continue }
+    lower = edges_between(top, bottom, start, joint)
+    upper = edges_between(top, bottom, joint, end)
+    for (below, above) in [(lower.0, upper.0), (lower.1, upper.1)] {
+      for piece in pieces_of(below) + pieces_of(above) {
+        expect points.all(point => piece.distance_to(point) >= margin - polygon.hair)
+      }
+
+      // A plumb piece at the joint would be lost in the end's own cut, and leave a step there.
+      expect below[below.size - 1] == above[0]
+      expect below[below.size - 2].x < joint - 0.009 and above[1].x > joint + 0.009
+    }
   }
 }

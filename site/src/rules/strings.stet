@@ -87,12 +87,8 @@ pub fn develop(stair: Stair) -> List<String> {
   level = cut_level(stair)
   housed.map(string => {
     side = if string.face.name.side == :left { left } else { right }
-    whole = String {
-      ..string,
-      top: part_on(string.face, side.top),
-      bottom: part_on(string.face, side.bottom),
-    }
-
+    (top, bottom) = edges_on(string.face, side)
+    whole = String { ..string, top, bottom }
     if level is some(height) { cut_off(whole, height) } else { whole }
   })
 }
@@ -133,9 +129,11 @@ spec fn tongue(stair: Stair, step: Step, face: Face) -> Housing? {
   housings.housing(stair, step, boards.cut_outline(stair, step), face)
 }
 
-fn part_on(face: Face, edge: [Vector]) -> List<Vector> {
+fn edges_on(face: Face, side: Side) -> (List<Vector>, List<Vector>) {
+  (top, bottom) =
+    incline.edges_between(side.top, side.bottom, face.from_foot, face.from_foot + face.length)
   lower_end = Vector(face.from_foot, 0.0)
-  incline.between(edge.map(point => point - lower_end), 0.0, face.length)
+  (top.map(point => point - lower_end), bottom.map(point => point - lower_end))
 }
 
 fn unroll(stair: Stair, strings: [String], hand: Hand) -> Side {
@@ -197,7 +195,7 @@ fn bottom_edge(stair: Stair, take backs: List<Vector>, length: F64) -> List<Vect
 pub fn String.outline(self, thickness: Int) -> List<Vector> {
   from = -max(0.0, @face.lower.overrun) * F64(thickness)
   to = @face.length + max(0.0, @face.upper.overrun) * F64(thickness)
-  (top, bottom) = (incline.between(@top, from, to), incline.between(@bottom, from, to))
+  (top, bottom) = incline.edges_between(@top, @bottom, from, to)
   corners = polygon.clip(top[..1] + bottom + top[1..].reversed(), point => point.y)
   polygon.tidy(corners[1..] + corners[..1])
 }

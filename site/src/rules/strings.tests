@@ -139,10 +139,21 @@ fn expect_sound_edges(design: Design) {
     if next is some(above) {
       expect string.top[string.top.size - 1].y.is_near(above.top[0].y, 0.001)
       expect string.bottom[string.bottom.size - 1].y.is_near(above.bottom[0].y, 0.001)
+
+      // They meet as they're sawn too, as nearly as the tables show.
+      upper = above.outline(design.strings.thickness)
+      mismatch = heights_at(outline, span.high.x) - heights_at(upper, polygon.bounds(upper).low.x)
+      expect mismatch.length() < 1.0
     }
 
     if string.face.from_foot == 0.0 { expect outline[0].length() < 1e-6 }
   }
+}
+
+// The heights of the bottom and the top of an outline's plumb end.
+fn heights_at(outline: [Vector], end: F64) -> Vector {
+  span = polygon.bounds(outline.filter(corner => corner.x.is_near(end, polygon.hair)))
+  Vector(span.low.y, span.high.y)
 }
 
 test "a lifelike stair's edges stay close to its steps" (seed: Int, sizes: Strings) {
