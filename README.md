@@ -53,7 +53,7 @@ or a calculation that stops with an error. The terms are explained in the next t
 | Any step that's short of headroom is named. | A step is named if its headroom figure is under your limit, and not otherwise. Every step with a corner under the ceiling has such a figure, which is between the clear height over its own tread and that over the next. | The step's outline, the exact figure within that one rise, and the headroom over the stride up to the first step. |
 | Any step that's too narrow at its inner end is named. | A step is named if the distance measured between its own two edges is under your limit, and not otherwise. | Measuring and rounding that distance. |
 | Every tread's end has its housing, at its step's height and exactly its tongue's size, and there's no other housing. | Wherever a tread was found to meet a string, there's a housing, and there's no other. Each is at its step's height, and as high as a tread is thick. | Finding where a tread meets a string, and that its tongue has the housing's shape. |
-| No housing comes nearer than the margin to its string's top or bottom edge. | Only that the height of a level cut at the head is at least the margin above every housing. | The margin to the edges as they're sawn. **It's known to fail** at the bottom edge on a few very short half turns, by up to 7 mm in those tried (bug 1 in REVIEWS.md). |
+| No housing comes nearer than the margin to its string's top or bottom edge. | Only that the height of a level cut at the head is at least the margin above every housing. | The margin to the edges as they're sawn. |
 | A stair that's said to fit has no string in a wall or the upper floor. | Any string that's found in a wall or the upper floor is named, and the stair isn't said to fit. A string is always found if a corner of it on the plan is past a wall. No stair fits with a well narrower than two strings. | Which strings a stair has and where they stand, finding those that strike the upper floor, and that no other string is named. |
 | With the head cut level, every string that reaches above the level is cut off there. | The level is the one that you asked for, unless that's lower than the margin above the top tread, when it's raised to just that. No string's top edge is left above it, to within 0.01 mm. | That nothing more is cut off, and that the drawing, the template and the board all have the shape as it's cut. |
 | With the cut or the strings switched off, nothing is cut. The cut changes no rise, going, headroom, inner end or tread. | With either off, no string is given a height to be cut at. | That the strings' shapes are then as they were, and that the cut changes none of those figures. |
@@ -126,6 +126,7 @@ moves nothing: the width is clear between them, and they stand outside it.
   the steps, leaving out bends of 3 or less, and meet the next string's on the face. From there they run
   level through an outer mitre. Behind an inner one they keep their own slopes, so the backs may need
   trimming. The stair's two ends are cut plumb, and whatever would be below the lower floor is cut off level.
+  Those cuts aren't edges, and have no margin.
 - **Cut the head level** saws off whatever is above one level, from 0 to 300 below the upper floor, on
   every string that reaches above it, in any flight. The rest of each outline stays where it is. The
   room, the drawings, the templates, the boards, the checks and the search all have the strings as cut.

@@ -1,4 +1,5 @@
 // An incline is a list of points that never goes back or down. Here x is level, and y points up.
+import ./polygon { hair }
 import ./vector { Segment, Vector }
 
 // A bend that's within this many millimeters of straight isn't worth sawing.
@@ -89,20 +90,27 @@ pub fn height_at(line: [Vector], x: F64) -> F64 {
   Segment(from, to).at((x - from.x) / (to.x - from.x)).y
 }
 
-// The parts of a top edge and a bottom one, from one x to another.
+// The parts of a top edge and a bottom one, from one x to another. Where an edge is plumb at either
+// x, the part runs to that piece's outer end. So it takes no timber away, and meets the next part.
 pub fn edges_between(
   top: [Vector],
   bottom: [Vector],
   from: F64,
   to: F64,
 ) -> (List<Vector>, List<Vector>) {
-  (between(top, from, to), between(bottom, from, to))
+  (top_between(top, from, to), upside_down(top_between(upside_down(bottom), -to, -from)))
 }
 
-fn between(line: [Vector], from: F64, to: F64) -> List<Vector> {
-  [Vector(from, height_at(line, from))]
-    + line.filter(point => from < point.x < to)
-    + [Vector(to, height_at(line, to))]
+fn top_between(line: [Vector], from: F64, to: F64) -> List<Vector> {
+  [highest_at(line, from)]
+    + line.filter(point => from + hair < point.x < to - hair)
+    + [highest_at(line, to)]
+}
+
+// A bend that's within a hair of x counts as being there.
+fn highest_at(line: [Vector], x: F64) -> Vector {
+  bends = line.filter(point => x - hair <= point.x <= x + hair)
+  Vector(x, greatest(bends.map(bend => bend.y) + [height_at(line, x)]))
 }
 
 // The same incline, but level from where it reaches a height.

@@ -14,7 +14,8 @@ test "points that are nearly in line get one straight piece, which clears the hi
 
 test "an incline is level beyond its ends" {
   line = [Vector(0.0, 10.0), Vector(100.0, 60.0)]
-  expect rounded(between(line, -20.0, 40.0)) == [(-20, 10), (0, 10), (40, 30)]
+  (top, bottom) = edges_between(line, line, -20.0, 40.0)
+  expect rounded(top) == [(-20, 10), (0, 10), (40, 30)] and rounded(bottom) == rounded(top)
   expect height_at(line, 150.0) == 60.0
 }
 
