@@ -1,5 +1,5 @@
 import test_tabs { css, open_tab }
-import ../rules/design { Design }
+import ../rules/design { Design, House }
 import ../rules/route { Route }
 import ../rules/samples
 import ./helpers { enter, open_with, verdict }
@@ -99,4 +99,17 @@ test "a well of 100 takes two strings of 50, and not of 51" {
   tab.click("Stair")
   enter(tab, "String thickness", 51)
   expect verdict(tab).has("The well of 100 is too narrow for two strings of 51.")
+}
+
+test "treads that are thicker than the lowest rise don't fit, with strings or without" {
+  var design = samples.quarter_turn_with_strings()
+  design.house = House { floor_height: 1000, floor_thickness: 100, opening_y: 2900 }
+  (design.rise_count, design.timber.thickness, design.strings.is_on) = (12, 100, each(false, true))
+  tab = open_with(design)
+  expect tab.texts(css(".amount"))[0] == "83–84"
+  expect verdict(tab) == ["Treads of 100 are thicker than a rise of 83."]
+  enter(tab, "Thickness", 84)
+  expect verdict(tab) == ["Treads of 84 are thicker than a rise of 83."]
+  enter(tab, "Thickness", 83)
+  expect verdict(tab) == ["It fits."]
 }
