@@ -85,6 +85,14 @@ pub fn inspect(stair: Stair) -> Report {
       }
   }
 
+  // In a stair that's said to fit, no tread reaches into the floor, or the tread below it.
+  claim if result.fits() {
+    every i, step in stair.steps {
+      step.level - stair.design.timber.thickness
+        >= if i == 0 { 0 } else { stair.steps[i - 1].level }
+    }
+  }
+
   // No string that there's no room for goes unnamed.
   claim every string in strings.develop(stair) {
     if clash_of(stair.design, string) is some(clash) {
