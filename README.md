@@ -52,6 +52,7 @@ or a calculation that stops with an error. The terms are explained in the next t
 | Every step has the same depth along the walking line. | The goings are equal, and add up to the walking line's length, to within 0.03 mm. Each step begins where the last one ends. | Where the line lies on the plan, and that the steps' edges cross it a going apart. |
 | Any step that's short of headroom is named. | A step is named if its headroom figure is under your limit, and not otherwise. Every step with a corner under the ceiling has such a figure, which is between the clear height over its own tread and that over the next. | The step's outline, the exact figure within that one rise, and the headroom over the stride up to the first step. |
 | Any step that's too narrow at its inner end is named. | A step is named if the distance measured between its own two edges is under your limit, and not otherwise. | Measuring and rounding that distance. |
+| A stair doesn't fit if its treads are thicker than its lowest rise. Equal is allowed. | All of it, with strings or without, and that in a stair that fits, no tread reaches below the top of the one beneath, or the floor. | |
 | Every tread's end has its housing, at its step's height and exactly its tongue's size, and there's no other housing. | Wherever a tread was found to meet a string, there's a housing, and there's no other. Each is at its step's height, and as high as a tread is thick. | Finding where a tread meets a string, and that its tongue has the housing's shape. |
 | No housing comes nearer than the margin to its string's top or bottom edge. | Only that the height of a level cut at the head is at least the margin above every housing. | The margin to the edges as they're sawn. |
 | A stair that's said to fit has no string in a wall or the upper floor. | Any string that's found in a wall or the upper floor is named, and the stair isn't said to fit. A string is always found if a corner of it on the plan is past a wall. No stair fits with a well narrower than two strings. | Which strings a stair has and where they stand, finding those that strike the upper floor, and that no other string is named. |

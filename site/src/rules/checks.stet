@@ -26,6 +26,7 @@ pub type Fault =
   | strings(clash: Clash, names: List<Name>)
   | well_too_narrow
   | rise_too_high
+  | treads_too_thick
   | going_too_short
   | foot_too_near_wall
   | opening_outside_room
@@ -84,6 +85,10 @@ pub fn inspect(stair: Stair) -> Report {
           and reading.inner_end >= limits.inner_end
       }
   }
+
+  // The treads are found too thick just when they're thicker than some rise.
+  claim result.faults.has(:treads_too_thick)
+    == any rise in stair.rises { stair.design.timber.thickness > rise }
 
   // In a stair that's said to fit, no tread reaches into the floor, or the tread below it.
   claim if result.fits() {
@@ -191,7 +196,7 @@ fn string_faults(stair: Stair) -> List<Fault> {
   }
 
   claim result.has(:well_too_narrow) == clashes.is_well_too_narrow(stair.design)
-  claim every fault in result { fault is not :steps(_, _) }
+  claim every fault in result { fault is :strings(_, _) | :well_too_narrow }
 
   developed = strings.develop(stair)
   var faults = List<Fault>()
@@ -216,6 +221,7 @@ fn stair_faults(stair: Stair, floor_at_foot: Int) -> List<Fault> {
   (house, limits) = (stair.design.house, stair.design.limits)
   var faults = List<Fault>()
   if stair.highest_rise() > limits.rise { faults.push(:rise_too_high) }
+  if stair.design.timber.thickness > stair.lowest_rise() { faults.push(:treads_too_thick) }
   if stair.steps[0].going < limits.going * 1000 { faults.push(:going_too_short) }
   if floor_at_foot < limits.floor_at_foot { faults.push(:foot_too_near_wall) }
   if house.room().overshoot(house.opening().high) > 0.0 { faults.push(:opening_outside_room) }

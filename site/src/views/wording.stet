@@ -55,6 +55,10 @@ pub fn describe(fault: Fault, stair: Stair, report: Report) -> (Text, Text) {
     )
     :rise_too_high =>
       ("A rise of {stair.highest_rise()} is over your limit of {limits.rise}.", "Use more rises.")
+    :treads_too_thick => (
+      "Treads of {stair.design.timber.thickness} are thicker than a rise of {stair.lowest_rise()}.",
+      "Use thinner treads, or fewer rises.",
+    )
     :going_too_short => (
       "The going of {going(stair)} is under your limit of {limits.going}.",
       "Lengthen a flight, or use fewer rises.",
