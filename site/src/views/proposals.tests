@@ -1,5 +1,6 @@
 import test_tabs { css, open_tab }
-import ./helpers { enter, flights, verdict }
+import ../rules/design { Design, House, Limits }
+import ./helpers { enter, flights, open_with, verdict }
 
 with test_tabs
 
@@ -38,4 +39,38 @@ test "the first stair's strings are in the wall, and the search offers one where
   expect tab.count(css(".choice:first-child .string")) >= 4
   tab.click(css(".choice:first-child"))
   expect verdict(tab) == ["It fits."] and tab.is_checked("Strings")
+}
+
+test "a loft gets a stair that's as steep as the builder allows, and no steeper" {
+  house = House {
+    floor_height: 2700,
+    floor_thickness: 200,
+    room_x: 3400,
+    room_y: 700,
+    opening_x: 1800,
+    opening_y: 700,
+    opening_left: 650,
+  }
+
+  limits = Limits { headroom: 1900, inner_end: 50, going: 180, rise: 250, floor_at_foot: 600 }
+  tab = open_with(Design { house, limits, width: 700 })
+  tab.click("Find a fit")
+  expect tab.is_visible("Found 1 shape that fits")
+  expect tab.texts(css(".choice strong"))[0] == "Straight"
+  expect tab.texts(css(".choice .note"))[0] == "11 rises of 245–246, going 180.0"
+  tab.click(css(".choice:first-child"))
+  expect verdict(tab) == ["It fits."] and flights(tab) == ["1800"]
+
+  tab.click("Limits")
+  enter(tab, "Rise", 245)
+  tab.click("Find a fit")
+  expect tab.is_visible("No fit found, but these come closest")
+}
+
+test "the easier stair still comes first when a steeper one is allowed" {
+  tab = open_with(Design { limits: Limits { rise: 250 } })
+  tab.click("Find a fit")
+  expect tab.texts(css(".choice strong"))[0] == "Quarter turn right"
+  expect tab.texts(css(".choice .note"))[0].starts_with("15 rises of 185–186")
+  expect tab.texts(css(".choice:first-child .badge")) == ["Fits"]
 }
