@@ -1,4 +1,4 @@
-import ./design { House, Limits, Strings }
+import ./design { FloorHeight, House, Limits, Strings, Timber }
 import ./samples
 
 fn best(design: Design) -> Proposal { propose(design)[0] }
@@ -141,4 +141,39 @@ test "strings that are cut at the ceiling get a half turn that fills the opening
   found = best(samples.cut_below(design, 100))
   expect found.report.fits() and found.stair.design.route.is_half_turn()
   expect not best(design).report.fits()
+}
+
+test "a straight stair that only just meets the limits is found, however steep it is" (
+  floor_height: FloorHeight,
+  rise_count: RiseCount,
+) {
+  (flight, rise) = (180 * (rise_count - 1), floor_height.ceil_div(rise_count))
+  var design = Design {
+    house: House {
+      floor_height,
+      room_x: flight + 600,
+      room_y: 800,
+      opening_x: flight + 600,
+      opening_y: 700,
+      opening_top: 50,
+    },
+    route: Route(:right, 0, [flight], []),
+    width: 700,
+    rise_count,
+    timber: Timber { thickness: 15 },
+    limits: Limits { going: 180, rise, floor_at_foot: 600 },
+  }
+
+  // Strings have to pass under the upper floor, which is as thick as the last rise has room for.
+  if each(false, true) and rise >= 50 {
+    depth = min(300, rise - 21)
+    design.house.floor_thickness = depth
+    design.strings = Strings { is_on: true, margin: 20, is_head_cut: true, below_floor: depth }
+  }
+
+  expect checks.inspect(set_out(design)).fits()
+
+  // With another route to start from, the search isn't given the answer.
+  found = best_of(candidates(Design { ..design, route: Design {}.route }, []))
+  expect found is some(proposal) and proposal.report.fits()
 }
