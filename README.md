@@ -24,7 +24,7 @@ cut stops a margin above the top tread, and the page says so. It could refuse th
   a walking line 200 from the inner edge, a step can be named for headroom that it has, and its nosing
   strip is cut short. The strip is also cut on any going over 400. Both are described below.
 - **The search may miss a fit.** "No fit found" doesn't mean that there is none. For one thing, it keeps
-  your width and arrival, and aims for rises of 230 at most, whatever your limit.
+  your width and arrival.
 
 ## Using it
 
@@ -34,6 +34,8 @@ cut stops a margin above the top tread, and the page says so. It could refuse th
    Turns are added, exact lengths typed and **Strings** switched on under **Stair**.
 3. Or press **Find a fit**, which tries straight, quarter-turn, half-turn and S-shaped stairs. It
    tries likely places and your own stair, but not every place, so it can miss one that would fit.
+   It tries rises up to your own limit, and of the stairs that fit, puts the easiest first, going by
+   a pace near 630, low rises and deep inner ends.
 4. Print the drawings, or download the cutting list and a full-size SVG template of any tread or
    string.
 

@@ -11,7 +11,6 @@ pub data Proposal { stair: Stair, report: Report }
 
 const easy_pace = 630
 const gentlest_rise = 170
-const steepest_rise = 230
 
 const shapes: List<List<Hand>> = [
   [],
@@ -56,11 +55,11 @@ fn candidates(design: Design, turns: [Hand]) -> List<Design> {
   found
 }
 
-// Numbers of rises to try, each with goings from a long one, which gives a tight turn deeper inner
-// ends, down to the shortest that's allowed.
+// Numbers of rises to try, from the fewest that the builder's limit allows. Each has goings from a
+// long one, which gives a tight turn deeper inner ends, down to the shortest that's allowed.
 fn slopes(design: Design) -> List<(RiseCount, Int)> {
   (height, limits) = (design.house.floor_height, design.limits)
-  fewest = min(30, height.ceil_div(limits.rise.clamp(1, steepest_rise)))
+  fewest = height.ceil_div(max(1, limits.rise)).clamp(3, 30)
   var found = List<(RiseCount, Int)>()
   for count in fewest..=max(fewest, height / gentlest_rise) {
     easiest = max(limits.going, easy_pace - 2 * height / count)
@@ -94,7 +93,7 @@ fn gaps_at_opening(design: Design) -> List<Int> {
   house = design.house
   may_pass_under = design.wanted_cut() is some(height)
     and height <= house.ceiling()
-    and house.floor_thickness + design.strings.margin <= min(design.limits.rise, steepest_rise)
+    and house.floor_thickness + design.strings.margin <= design.limits.rise
   if may_pass_under { [design.string_room(), 0] } else { [design.string_room()] }
 }
 
