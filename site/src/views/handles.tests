@@ -105,3 +105,84 @@ test "another tab can take away the flight that's being dragged" {
   tab.pointer_up()
   expect flights(tab) == ["3668"]
 }
+
+fn open_phone() -> BrowserTab {
+  tab = open_blank_tab()
+  tab.add_touch_screen()
+  tab.resize(390, 800)
+  tab.visit("/")
+  tab
+}
+
+fn step_13() -> (F64, F64) { on_sheet(2300.0, 200.0) }
+
+fn touch(tab: BrowserTab, spot: (F64, F64), finger: Int = 1) {
+  tab.finger_down(plan(), spot.0, spot.1, finger: finger)
+}
+
+// Slides a finger to this many of the screen's pixels below a spot on the sheet.
+fn slide(tab: BrowserTab, spot: (F64, F64), pixels: F64, finger: Int = 1) {
+  below = spot.1 + pixels * 560.0 / tab.bounding_box(plan()).width
+  tab.finger_move(plan(), spot.0, below, finger: finger)
+}
+
+fn is_untouched(tab: BrowserTab) -> Bool {
+  flights(tab) == ["1150", "1850"] and tab.is_disabled("Undo")
+}
+
+test "a tap that slips picks its step, and moves nothing" {
+  tab = open_phone()
+  touch(tab, step_13())
+  slide(tab, step_13(), each(5.0, 8.0))
+  tab.finger_up()
+  expect is_untouched(tab)
+  expect tab.attribute(css("#plan .selected"), "data-step") == "13"
+}
+
+test "two fingers that are spread on the steps move nothing" {
+  tab = open_phone()
+  (upper, lower) = (on_sheet(425.0, 500.0), on_sheet(425.0, 1700.0))
+  touch(tab, upper)
+  touch(tab, lower, finger: 2)
+  tab.finger_move(plan(), upper.0 + 30.0, upper.1 - 30.0)
+  tab.finger_move(plan(), lower.0 - 30.0, lower.1 + 30.0, finger: 2)
+  tab.finger_up()
+  tab.finger_up(finger: 2)
+  expect is_untouched(tab)
+}
+
+test "a second finger puts a drag back, and nothing moves until both are lifted" {
+  tab = open_phone()
+  touch(tab, step_13())
+  slide(tab, step_13(), 40.0)
+  expect flights(tab) == ["660", "1850"]
+
+  // It lands on a step, on the bare floor, or off the plan.
+  (target, spot) = each(
+    (plan(), on_sheet(425.0, 1700.0)),
+    (plan(), on_sheet(2500.0, 2400.0)),
+    (css("#plan h2"), (10.0, 10.0)),
+  )
+  tab.finger_down(target, spot.0, spot.1, finger: 2)
+  expect is_untouched(tab)
+  tab.finger_up(finger: 2)
+  slide(tab, step_13(), 60.0)
+  tab.finger_up()
+  expect is_untouched(tab)
+
+  touch(tab, step_13())
+  slide(tab, step_13(), 40.0)
+  tab.finger_up()
+  expect flights(tab) == ["660", "1850"] and not tab.is_disabled("Undo")
+}
+
+test "a mouse still drags after 5 pixels" {
+  tab = open_tab("/")
+  tab.resize(390, 800)
+  (x, y) = step_13()
+  tab.point_at(plan(), x, y)
+  tab.pointer_down()
+  tab.point_at(plan(), x, y + 5.0 * 560.0 / tab.bounding_box(plan()).width)
+  tab.pointer_up()
+  expect flights(tab) == ["1090", "1850"]
+}
