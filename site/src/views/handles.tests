@@ -1,3 +1,4 @@
+import random
 import test_tabs { BrowserTab, css, open_blank_tab, open_tab }
 import ./helpers { flights, verdict }
 
@@ -185,4 +186,37 @@ test "a mouse still drags after 5 pixels" {
   tab.point_at(plan(), x, y + 5.0 * 560.0 / tab.bounding_box(plan()).width)
   tab.pointer_up()
   expect flights(tab) == ["1090", "1850"]
+}
+
+test "however three fingers come and go, only one that's alone and strays 10 pixels drags" {
+  set_time_limit(120s)
+  var rng = random.new(each(0..4))
+  tab = open_phone()
+
+  // The first three are on the top flight's steps or its handle, and the last is on the floor.
+  spots = [step_13(), on_sheet(1500.0, 200.0), on_sheet(1775.0, 850.0), on_sheet(3200.0, 1500.0)]
+  var down = Map<Int, Int>(), is_crowded = false, is_drag = false
+  for _ in 0..50 {
+    // A finger that's already down is likelier to act, or one would seldom be alone for long.
+    finger = if rng.chance(0.6) { rng.choice(down.keys()) else 1 } else { rng.between(1, 3) }
+    if down.get(finger) is some(spot) {
+      if rng.chance(0.5) {
+        pixels = [5.0, 9.5, 10.5, 40.0][rng.below(4)]
+        slide(tab, spots[spot], pixels, finger: finger)
+        if not is_crowded and spot < 3 and pixels >= 10.0 { is_drag = true }
+      } else {
+        tab.finger_up(finger: finger)
+        _ = down.swap_remove(finger)
+        if is_drag { tab.click("Undo") }
+        is_drag = false
+      }
+    } else {
+      (is_crowded, is_drag) = (not down.is_empty(), false)
+      spot = rng.below(spots.size)
+      touch(tab, spots[spot], finger: finger)
+      down[finger] = spot
+    }
+
+    expect (flights(tab) != ["1150", "1850"]) == is_drag and tab.is_disabled("Undo")
+  }
 }
