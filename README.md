@@ -31,6 +31,8 @@ cut stops a margin above the top tread, and the page says so. It could refuse th
 1. Enter the heights, the opening and the room under **House**, and what you'll accept under **Limits**.
 2. Drag the flights, the turns or the foot on the plan. They cling to the walls and the opening's
    edges, and Escape cancels a drag. The arrow keys move a handle by 10 mm, or by 1 mm with Shift.
+   A finger that strays less than 10 pixels is a tap. A second finger, anywhere on the page, puts back
+   any drag, and nothing moves until all are lifted.
    Turns are added, exact lengths typed and **Strings** switched on under **Stair**.
 3. Or press **Find a fit**, which tries straight, quarter-turn, half-turn and S-shaped stairs. It
    tries likely places and your own stair, but not every place, so it can miss one that would fit.

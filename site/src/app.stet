@@ -41,7 +41,12 @@ view Page() {
     if @listener.press(anywhere, commands) is some(shortcut) { run(shortcut) }
   }
 
-  <div on.keydown={press(event)} on.beforeinput={typing.begin()} on.focusin={typing.forget()}>
+  <div
+    on.keydown={press(event)}
+    on.beforeinput={typing.begin()}
+    on.focusin={typing.forget()}
+    on.pointerdown={gesture.cancel_if_second_finger(event)}
+  >
     <Masthead/>
     <div class="workshop">
       <Measurements design={workshop.current}/>

@@ -1,10 +1,13 @@
 // Follows one pointer on the plan, and tells a drag from a click.
+import browser
 import ./geometry/vector { Vector }
 import ./rules/moves { Grip }
 import ./workshop
 
-// A press that strays by fewer pixels than this is a click.
-const slack = 4.0
+// A press that strays by fewer pixels than this is a click. A finger is less steady than a mouse.
+fn slack(event: PointerEvent) -> F64 {
+  if event.touch { 10.0 } else { 4.0 }
+}
 
 data Press {
   pointer: Int,
@@ -31,10 +34,18 @@ pub fn mark_start(event: PointerEvent) {
   }
 }
 
+// Last, it bubbles to the page, as does a press anywhere else. A finger is only primary if no other
+// was down when it landed, so after a second one, none can drag until all have been lifted.
+pub fn cancel_if_second_finger(event: PointerEvent) {
+  if not event.touch { return }
+  finger = browser.event_of(event.handle)?.as<browser.PointerEvent>() else return
+  if not finger.is_primary { cancel() }
+}
+
 pub fn follow(event: PointerEvent, millimeters_per_pixel: F64) {
   held = @press else return
   travel = Vector(event.x, event.y) - held.start
-  if event.id != held.pointer or (not held.is_drag and travel.length() < slack) { return }
+  if event.id != held.pointer or (not held.is_drag and travel.length() < slack(event)) { return }
   workshop.pull(held.grip, travel * millimeters_per_pixel)
   @press = Press { ..held, is_drag: true }
 }
