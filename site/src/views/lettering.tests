@@ -1,5 +1,6 @@
 import test_tabs { BrowserTab, css }
 import ../rules/design { Design, Strings }
+import ../rules/route { Route }
 import ../rules/samples
 import ../rules/stair { set_out }
 import ../rules/survey
@@ -79,4 +80,70 @@ test "every tread's letters and figures are clear of its lines, and of each othe
       tread.corners.map(corner => frame.place(corner)),
     ])
   }
+}
+
+// A letter points to a corner that it's nearest to, or that a line from beside it ends at.
+fn points_to(letter: Vector, own: Int, corners: [Vector], leaders: [Segment]) -> Bool {
+  distance = (letter - corners[own]).length()
+  corners.count(corner => (letter - corner).length() <= distance + 0.02) == 1
+    or leaders.any(
+      line => (line.from - corners[own]).length() < 0.02
+        and (line.to - letter).length() < 8.0
+        and line.length() >= 5.0
+    )
+}
+
+fn drawn(tab: BrowserTab, target: Str, attribute: Str) -> Text {
+  tab.attribute(css(target), attribute) else panic("it's drawn")
+}
+
+fn drawn_at(tab: BrowserTab, target: Str) -> Vector {
+  points_of("{drawn(tab, target, "x")} {drawn(tab, target, "y")}")[0]
+}
+
+// A selector for each element of a class on a sheet.
+fn each_of(tab: BrowserTab, sheet: Str, class: Str) -> List<Text> {
+  List.filled_by(
+    tab.count(css("{sheet} .{class}")),
+    i => "{sheet} .{class}:nth-child({i + 1} of .{class})",
+  )
+}
+
+// The letters of a sheet's table that its drawing doesn't tie to their own corners.
+fn stray_letters(tab: BrowserTab, sheet: Str) -> List<Text> {
+  corners = points_of(drawn(tab, "{sheet} :is(.tread, .sawn)", "d"))
+  leaders = each_of(tab, sheet, "leader").map(it => survey.sides(points_of(drawn(tab, it, "d")))[0])
+  letters = tab.texts(css("{sheet} .letter"))
+  expect letters == List.filled_by(corners.size, boards.letter)
+
+  var strays = List<Text>()
+  for i, target in each_of(tab, sheet, "letter") {
+    if not points_to(drawn_at(tab, target), i, corners, leaders) { strays.push(letters[i]) }
+  }
+
+  strays
+}
+
+fn with_flights(lower: Int, upper: Int) -> Design {
+  Design {
+    ..samples.quarter_turn_with_strings(),
+    route: Route(:right, 50, [lower, upper], [:right]),
+  }
+}
+
+test "the letters at a winder's front edge and its tongue's tip aren't swapped" with test_tabs {
+  tab = open_with(with_flights(900, 1800))
+  rows = tab.texts(css("#step-5 td")).chunks(5).map(row => row[..4].join(" "))
+  expect tab.texts(css("#step-5 header p")) == ["1317 × 398 × 40"]
+  expect rows.size == 9 and rows[2..4] == ["C 1302 268 152.1°", "D 1317 282 90.0°"]
+  expect stray_letters(tab, "#step-5").is_empty()
+}
+
+test "the letters at a deep tongue aren't swapped" with test_tabs {
+  var design = with_flights(1200, 1800)
+  design.strings.housing_depth = 25
+  tab = open_with(design)
+  rows = tab.texts(css("#step-7 td")).chunks(5).map(row => row[..3].join(" "))
+  expect rows.size == 8 and rows[2..4] == ["C 1176 17", "D 1194 0"]
+  expect stray_letters(tab, "#step-7").is_empty()
 }
