@@ -1,8 +1,9 @@
 import test_tabs { BrowserTab, css }
-import ../rules/design { Design, Strings }
+import ../rules/design { Design, House, Strings, Timber }
 import ../rules/route { Route }
-import ../rules/samples
+import ../rules/samples { Choices }
 import ../rules/stair { set_out }
+import ../rules/string_boards
 import ../rules/survey
 import ./helpers { open_with, points_of }
 
@@ -32,17 +33,15 @@ fn expect_clear(figures: [List<Vector>], others: [List<Vector>]) {
   }
 }
 
-fn drawn_figures(tab: BrowserTab, step: Int) -> List<List<Vector>> {
-  var found = List<List<Vector>>()
-  for i, words in tab.texts(css("#step-{step} .sides text")) {
-    transform = tab.attribute(css("#step-{step} .sides text:nth-child({i + 1})"), "transform")
-      else panic("a figure has a place")
-    points = points_of(transform.replace("(", " ").replace(")", " ") + " 0")
-    angle = points[1].x.to_radians()
-    found.push(inked(words, points[0], Vector(angle.cos(), angle.sin())))
-  }
+fn drawn_caption(tab: BrowserTab, target: Str) -> List<Vector> {
+  points = points_of(drawn(tab, target, "transform").replace("(", " ").replace(")", " ") + " 0")
+  angle = points[1].x.to_radians()
+  inked(tab.texts(css(target))[0], points[0], Vector(angle.cos(), angle.sin()))
+}
 
-  found
+fn drawn_figures(tab: BrowserTab, step: Int) -> List<List<Vector>> {
+  figures = "#step-{step} .sides text"
+  List.filled_by(tab.count(css(figures)), i => drawn_caption(tab, "{figures}:nth-child({i + 1})"))
 }
 
 test "the first design's figures are off the board's edges, and clear of each other"
@@ -146,4 +145,87 @@ test "the letters at a deep tongue aren't swapped" with test_tabs {
   rows = tab.texts(css("#step-7 td")).chunks(5).map(row => row[..3].join(" "))
   expect rows.size == 8 and rows[2..4] == ["C 1176 17", "D 1194 0"]
   expect stray_letters(tab, "#step-7").is_empty()
+}
+
+test "on any tread or string, each letter points to its own corner, and none is covered" (
+  choices: Choices,
+) {
+  stair = set_out(Design { ..choices.design(), strings: choices.strings })
+  for tread in boards.treads(stair) {
+    expect_legible(tread.board, tread.corners, Vector(420.0, 250.0), [])
+  }
+
+  for blank in string_boards.blanks(stair) {
+    height = min(300.0, 760.0 * F64(blank.board.width) / F64(blank.board.length))
+    expect_legible(
+      blank.board,
+      blank.corners,
+      Vector(760.0, height) + 80.0,
+      blank.housing_outlines(),
+    )
+  }
+}
+
+fn expect_legible(board: Board, outline: [Vector], size: Vector, housings: [List<Vector>]) {
+  frame = Frame(board.bounds(), size - 20.0, 30.0)
+  corners = outline.map(corner => frame.place(corner))
+  lines = board_lines(board.bounds().corners().map(corner => frame.place(corner)))
+    + housings.flat_map(slot => survey.sides(slot.map(corner => frame.place(corner))))
+  (letters, _) = arrange(outline, frame, size, lines)
+  expect letters.map(letter => letter.words) == List.filled_by(corners.size, boards.letter)
+
+  leaders = List.filled_by(corners.size, i => leader(corners[i], letters[i])).filter_map(it => it)
+  (places, ink) = (letters.map(it => it.spine.at(0.5)), survey.sides(corners) + lines + leaders)
+  for i, place in places {
+    expect points_to(place, i, corners, leaders)
+    expect 5.0 < place.x < size.x - 5.0 and 5.0 < place.y < size.y - 5.0
+    expect places[..i].all(other => (other - place).length() > 13.0)
+    expect ink.all(line => survey.distance(line, place) > 6.0)
+  }
+}
+
+test "as they're drawn, letters point to their corners, and are clear of the captions"
+    with test_tabs {
+  set_time_limit(120s)
+
+  // These crowd a letter toward a board's length, a going and a housing's number.
+  design = each(
+    Design {
+      house: House { floor_height: 2100 },
+      route: Route(:right, 50, [100, 100, 140], [:right, :right]),
+      width: 1400,
+      rise_count: 4,
+      spread: 3,
+      strings: Strings { is_on: true, housing_depth: 22 },
+    },
+    Design {
+      route: Route(:right, 50, [0, 100, 460], [:left, :left]),
+      width: 1300,
+      rise_count: 6,
+      inset: 240,
+      spread: 3,
+      timber: Timber { nosing: 40 },
+      strings: Strings { is_on: true, housing_depth: 23 },
+    },
+    samples.cut_below(
+      Design { ..samples.lifelike(90), strings: Strings { is_on: true, thickness: 48 } },
+      237,
+    ),
+  )
+
+  tab = open_with(design)
+  sheets = List.filled_by(design.rise_count - 1, i => "#step-{i + 1}")
+    + tab.texts(css("#strings h3")).map(name => "#strings [data-string='{name}']")
+  for sheet in sheets {
+    expect stray_letters(tab, sheet).is_empty()
+    captions = (each_of(tab, sheet, "dimension") + each_of(tab, sheet, "going")).map(
+      group => drawn_caption(tab, "{group} text")
+    )
+    expect_clear(upright(tab, sheet, "letter"), captions + upright(tab, sheet, "housed"))
+  }
+}
+
+fn upright(tab: BrowserTab, sheet: Str, class: Str) -> List<List<Vector>> {
+  (words, targets) = (tab.texts(css("{sheet} .{class}")), each_of(tab, sheet, class))
+  List.filled_by(words.size, i => inked(words[i], drawn_at(tab, targets[i]), Vector(1.0, 0.0)))
 }
