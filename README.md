@@ -109,6 +109,8 @@ The brief leaves these open, so they were decided here.
 - A stair has up to two quarter turns, at least 100 mm apart. A third could take it over itself, and a
   landing would break the rule of equal depth. The room and the opening are rectangles. Newels and
   rails aren't drawn, and the first limits are only examples.
+- **A corner's letter** is nearer to its own corner than to any other, or has a line to it. None is left
+  out, and each keeps clear of the outline, the other letters, their lines and the captions.
 - **A side's figure** is drawn only where it's clear of the lines, the letters and the other figures.
   The table has every side.
 - **"Fan more steps"** is advised only if a higher setting would taper more of them, and deepen the

@@ -2,6 +2,8 @@
 import ../geometry/polygon { Bounds }
 import ../geometry/vector { Segment, Vector }
 
+const caption_stand_off = 10.0
+
 // Takes millimeters to the units of a drawing's sheet, so that lettering keeps its size whatever
 // the scale.
 pub data Frame { scale: F64, shift: Vector }
@@ -23,9 +25,13 @@ pub fn path(points: [Vector]) -> Text {
   "M " + points.map(point => "{point.x.round_to(2)} {point.y.round_to(2)}").join(" L ")
 }
 
+pub fn caption_middle(line: Segment, stand_off: F64 = caption_stand_off) -> Vector {
+  line.at(0.5) - line.direction().to_right() * stand_off
+}
+
 // Lettering that runs along a line, to its left, and is never upside down.
-pub view Caption(line: Segment, words: Str, stand_off: F64 = 10.0) {
-  live at = line.at(0.5) - line.direction().to_right() * stand_off
+pub view Caption(line: Segment, words: Str, stand_off: F64 = caption_stand_off) {
+  live at = caption_middle(line, stand_off: stand_off)
   live slope = line.direction().y.atan2(line.direction().x).to_degrees()
   live degrees = (@slope + 90.5).floor_mod(180.0) - 90.5
 

@@ -72,7 +72,7 @@ test "every tread's letters and figures are clear of its lines, and of each othe
   for tread in boards.treads(set_out(Design { ..samples.lifelike(seed), strings })) {
     frame = Frame(tread.board.bounds(), Vector(400.0, 230.0), 30.0)
     edges = tread.board.bounds().corners().map(corner => frame.place(corner))
-    (letters, figures) = arrange(tread.corners, frame, Vector(420.0, 250.0), board_lines(edges))
+    (letters, figures) = arrange(tread.corners, frame, Vector(420.0, 250.0), board_lines(edges), [])
     expect letters.size == tread.corners.size and not figures.is_empty()
     expect_clear(boxes(letters + figures), [
       edges,
@@ -171,7 +171,7 @@ fn expect_legible(board: Board, outline: [Vector], size: Vector, housings: [List
   corners = outline.map(corner => frame.place(corner))
   lines = board_lines(board.bounds().corners().map(corner => frame.place(corner)))
     + housings.flat_map(slot => survey.sides(slot.map(corner => frame.place(corner))))
-  (letters, _) = arrange(outline, frame, size, lines)
+  (letters, _) = arrange(outline, frame, size, lines, [])
   expect letters.map(letter => letter.words) == List.filled_by(corners.size, boards.letter)
 
   leaders = List.filled_by(corners.size, i => leader(corners[i], letters[i])).filter_map(it => it)
@@ -188,7 +188,7 @@ test "as they're drawn, letters point to their corners, and are clear of the cap
     with test_tabs {
   set_time_limit(120s)
 
-  // These crowd a letter toward a board's length, a going and a housing's number.
+  // These crowd a letter toward a board's size, a going and a housing's number.
   design = each(
     Design {
       house: House { floor_height: 2100 },
@@ -197,6 +197,15 @@ test "as they're drawn, letters point to their corners, and are clear of the cap
       rise_count: 4,
       spread: 3,
       strings: Strings { is_on: true, housing_depth: 22 },
+    },
+    Design {
+      route: Route(:right, 50, [0, 100, 100], [:left, :left]),
+      width: 1300,
+      rise_count: 4,
+      inset: 470,
+      spread: 2,
+      timber: Timber { nosing: 20 },
+      strings: Strings { is_on: true, housing_depth: 24 },
     },
     Design {
       route: Route(:right, 50, [0, 100, 460], [:left, :left]),

@@ -10,7 +10,7 @@ import ../rules/design { Design }
 import ../rules/faces { End }
 import ../rules/string_boards { Blank, HousingMark }
 import ./drafting { Frame }
-import ./lettering { BoardFigures }
+import ./lettering { BoardFigures, Label }
 import ./step_sheets { Marks }
 import ./template
 import ./wording
@@ -93,6 +93,14 @@ view StringDrawing(blank: Blank, thickness: Int) {
   live frame = Frame(blank.board.bounds(), @sheet - 20.0, 30.0)
   live housings =
     blank.housing_outlines().map(outline => outline.map(corner => @frame.place(corner)))
+  live numbers = List.filled_by(
+    @housings.size,
+    i => Label(
+      "{blank.string.housings[i].step}",
+      polygon.bounds(@housings[i]).middle(),
+      Vector(1.0, 0.0),
+    ),
+  )
 
   <svg
     class="drawing"
@@ -106,10 +114,9 @@ view StringDrawing(blank: Blank, thickness: Int) {
     for i, line in blank.mitre_lines(thickness) key i {
       <path class="guide" d={@frame.line(line)}/>
     }
-    for i, housing in blank.string.housings key i {
-      corners = @housings.get(i) else continue
-      middle = polygon.bounds(corners).middle()
-      <text class="housed" x={middle.x} y={middle.y}>"{housing.step}"</text>
+    for i, number in @numbers key i {
+      middle = number.spine.at(0.5)
+      <text class="housed" x={middle.x} y={middle.y}>{number.words}</text>
     }
     <BoardFigures
       board={blank.board}
@@ -117,6 +124,7 @@ view StringDrawing(blank: Blank, thickness: Int) {
       frame={@frame}
       size={@sheet}
       lines={@housings.flat_map(corners => polygon.sides(corners))}
+      captions={@numbers}
     />
   </svg>
 }

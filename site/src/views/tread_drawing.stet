@@ -3,7 +3,7 @@ import ../geometry/vector { Segment, Vector }
 import ../rules/boards { Tread }
 import ../rules/stair { Stair }
 import ./drafting { Caption, Frame }
-import ./lettering { BoardFigures }
+import ./lettering { BoardFigures, Label }
 import ./wording
 
 const sheet = Vector(420.0, 250.0)
@@ -16,6 +16,7 @@ pub view TreadDrawing(stair: Stair, tread: Tread) {
     List.filled_by(13, i => on_sheet(stair.course.walking_point(@step.station_at(F64(i) / 12.0))))
   live back = Segment(on_sheet(@step.back.from), on_sheet(@step.back.to))
   live lines = [@back, Segment(@walk[0], @walk[6]), Segment(@walk[6], @walk[12])]
+  live mid_walk = Segment(@walk[5], @walk[7])
 
   fn on_sheet(point: Vector) -> Vector { @frame.place(@board.place(point)) }
 
@@ -30,13 +31,14 @@ pub view TreadDrawing(stair: Stair, tread: Tread) {
     <path class="guide" d={drafting.path([@back.from, @back.to])}/>
     <path class="front" d={drafting.path([on_sheet(@step.front.from), on_sheet(@step.front.to)])}/>
     <path class="walking-line" d={drafting.path(@walk)}/>
-    <g class="going"><Caption line={Segment(@walk[5], @walk[7])} words={wording.going(stair)}/></g>
+    <g class="going"><Caption line={@mid_walk} words={wording.going(stair)}/></g>
     <BoardFigures
       board={@board}
       outline={tread.corners}
       frame={@frame}
       size={sheet}
       lines={@lines}
+      captions={[Label.beside(wording.going(stair), @mid_walk)]}
     />
   </svg>
 }
