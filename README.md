@@ -10,12 +10,6 @@ Stet, whose pages are experimental, and it has only been tried in Chromium.
     stet test
     stet release        # writes the site to site/dist
 
-## A question for the owner
-
-**What should a cut do that would run into the top tread's housing, or its margin?** The size goes to 300,
-but on the first design anything over 146 would. The housings and their margin must always hold, so the
-cut stops a margin above the top tread, and the page says so. It could refuse the size instead.
-
 ## What it leaves to the builder
 
 - **He chooses where to arrive, and nothing upstairs is checked.** Only the room below is measured. A
@@ -25,6 +19,12 @@ cut stops a margin above the top tread, and the page says so. It could refuse th
   strip is cut short. The strip is also cut on any going over 400. Both are described below.
 - **The search may miss a fit.** "No fit found" doesn't mean that there is none. For one thing, it keeps
   your width and arrival.
+- **Risers are pictured, and not set out.** "In the room" draws them, but the cutting list has none, and
+  the strings have no housings for them.
+- **All tabs share one design.** A change in one tab, or a file that's opened there, replaces it in the
+  others, which can't undo that. Save a job as a file before you open another.
+- **An inner end limit of 0 allows a tread that's housed at one end only.** A winder can then come to a
+  tip, which has no housing, and the stair is still said to fit.
 
 ## Using it
 
@@ -70,8 +70,8 @@ figure past your limits. And no step's figure is less than the "Least headroom" 
 design is typed, opened or read from the browser's storage.
 
 **Also only tested:** that a stair within your limits is said to fit, steps in walls,
-the floor at the foot, the treads, the strings' shapes, their boards and templates, dragging, undo, the
-search, saving, and all that the page draws or says.
+the floor at the foot, the treads, the strings' shapes, their boards and templates, dragging and touch,
+undo, the search, saving, and all that the page draws or says.
 
 Generated tests use two kinds of stair: any that the page accepts, and lifelike ones, with a going of
 220 to 290 and usually the opening's edge across a winder. They compare the walking line, each headroom
@@ -81,7 +81,9 @@ nosing strip, that it fits its board with none smaller at any whole degree, and 
 isn't mirrored. Tight half turns are also tried with the opening's edge across their well, and nosing
 strips on goings of up to 390. With strings, they probe for timber in and around every housing, measure
 from each housing to the sawn edges, and walk round each string to find the walls and the ceiling.
-They compare each string that's cut with the whole one, sawn through at the level.
+They compare each string that's cut with the whole one, sawn through at the level. Others part any edge
+at each of its bends, check that every letter points to its corner, give the search straight stairs of
+any steepness, and put three fingers on the plan at random.
 
 ## How things are measured
 

@@ -132,7 +132,7 @@ test "only a string that's cut has the cut on its sheet" {
   ) == [[], [], said, said]
   expect board_sizes(tab)
     == ["2357 × 401 × 50", "1700 × 347 × 50", "3243 × 446 × 50", "2578 × 399 × 50"]
-  expect tab.is_visible("254.8")
+  expect tab.is_visible("254.8") and verdict(tab) == ["It fits."]
 }
 
 test "a cut that's held above the top tread says so, by its field and on the sheets" {
