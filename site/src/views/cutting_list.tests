@@ -1,4 +1,4 @@
-import test_tabs { BrowserTab, css, open_tab }
+import test_tabs { BrowserTab, css, open_tab, role }
 import ../rules/samples
 import ./helpers { enter, open_with }
 
@@ -72,4 +72,28 @@ test "strings that are cut have their shorter boards in the list, its totals and
   tab.click("Download CSV")
   expect tab.downloads()[0].text().lines()[14..]
     == ["Left 1,,,,,4225,287,50", "Right 1,,,,,4225,287,50"]
+}
+
+test "the list and the sheets mark each flaw of a stair whose strings are too thick for its room" {
+  var design = samples.quarter_turn_with_strings()
+  (design.route.flights[1], design.strings.thickness) = (1900, 60)
+  tab = open_with(design)
+  expect tab.texts(css("#list .fault"))
+    == ["1", "2", "1987", "3", "1801", "4", "1616", "5", "1430", "6", "1328", "Left 1", "Left 2"]
+  expect tab.texts(css(".total")) == ["18 boards, 8.91 m², 0.440 m³"]
+  expect tab.texts(css("#step-1 .badge")) == ["in the wall"]
+  expect tab.texts(css("#step-2 .badge")) == ["short of headroom", "in the wall"]
+
+  tab.click("Download CSV")
+  saved = tab.downloads()[0].text().lines()
+  expect saved[7] == "7,185,1298,138,,1174,389,40" and saved[17] == "Left 2,,,,,3386,456,60"
+}
+
+test "a thickness or a nosing that's too great is refused, with its name and its limit" {
+  (label, limit, before) = each(("Thickness", 100, "40"), ("Nosing", 60, "30"))
+  tab = open_tab("/")
+  enter(tab, label, limit + 1)
+  expect tab.texts(role(:alert)).any(it => it.starts_with(label) and it.contains(" {limit}."))
+  tab.press("tab")
+  expect tab.value(role(:field, label)) == before and tab.is_disabled("Undo")
 }

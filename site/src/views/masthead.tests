@@ -220,3 +220,26 @@ test "a saved stair that can't be read isn't passed off as the sample" {
   tab.reload()
   expect tab.is_visible("Your saved stair couldn't be read, so this is the sample one.")
 }
+
+test "a file says that it's open, or is refused, with a reason if that's in its strings" {
+  var design = samples.quarter_turn_with_strings()
+  design.strings.is_on = false
+  tab = open_with(design)
+  tab.click("Save")
+  saved = tab.downloads()[0].text()
+
+  refused = "That file isn't a stair that this page saved."
+  (file, notice, lengths) = each(
+    (saved, "The stair is open. Undo brings back the one before.", "1100 1800"),
+    (
+      saved.replace(`"margin":40`, `"margin":101`),
+      "{refused} \"strings.margin\": must be 20 to 100.",
+      "1150 1850",
+    ),
+    (saved.replace(`"rise_count":15`, `"rise_count":31`), refused, "1150 1850"),
+  )
+
+  other = open_tab("/", browser: "phone")
+  open(other, file)
+  expect other.is_visible(notice) and flights(other).join(" ") == lengths
+}

@@ -179,3 +179,13 @@ test "the cut is off at first, is saved and undone, and keeps its size while it'
   enter(tab, size, 301)
   expect tab.has_text(role(:alert), "300")
 }
+
+test "arriving at another edge starts at its end, and one Undo goes back" {
+  tab = open_tab("/")
+  tab.click("Stair")
+  enter(tab, "Along that edge", 50)
+  tab.type("At its edge on the", "bottom")
+  expect tab.value("Along that edge") == "0"
+  tab.click("Undo")
+  expect tab.value("Along that edge") == "50" and tab.value("At its edge on the") == "right"
+}

@@ -1,5 +1,5 @@
 import test_tabs { css, open_tab }
-import ../rules/design { Design, House, Limits }
+import ../rules/design { Design, House, Limits, Strings }
 import ./helpers { enter, flights, open_with, verdict }
 
 with test_tabs
@@ -73,4 +73,28 @@ test "the easier stair still comes first when a steeper one is allowed" {
   expect tab.texts(css(".choice strong"))[0] == "Quarter turn right"
   expect tab.texts(css(".choice .note"))[0].starts_with("15 rises of 185–186")
   expect tab.texts(css(".choice:first-child .badge")) == ["Fits"]
+}
+
+test "a wide opening in the middle of a room is offered every shape that turns" {
+  house = House {
+    room_x: 5000,
+    room_y: 5000,
+    opening_x: 3000,
+    opening_y: 3000,
+    opening_left: 1000,
+    opening_top: 1000,
+  }
+
+  tab = open_with(Design { house, strings: Strings { is_on: true } })
+  tab.click("Find a fit")
+  expect tab.is_visible("Found 6 shapes that fit")
+  expect tab.texts(css(".choice strong")) == [
+    "Quarter turn left",
+    "Quarter turn right",
+    "Half turn left",
+    "Half turn right",
+    "Turn left, then right",
+    "Turn right, then left",
+  ]
+  expect tab.texts(css(".choice .note")) == List.filled(6, "16 rises of 173–174, going 283.0")
 }

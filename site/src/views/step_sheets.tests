@@ -64,3 +64,17 @@ fn drawn(tab: BrowserTab, part: Str) -> List<(Int, Int)> {
     (polygon.round(place.x), polygon.round(-place.y))
   })
 }
+
+test "the note over the sheets says whether their sizes have the tongues" {
+  var design = samples.quarter_turn_with_strings()
+  design.house.opening_y = 940
+  tab = open_with(design)
+  note = css(".sheets:has(#step-1) > header .note")
+  expect tab.texts(note)[0]
+    .ends_with("Sizes are finished and include the tongues, so add your own only for sawing.")
+
+  tab.click("Stair")
+  tab.click("Strings")
+  expect tab.texts(note)[0]
+    .ends_with("Sizes are finished, so add your own for sawing and for housings.")
+}

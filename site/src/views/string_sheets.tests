@@ -168,3 +168,25 @@ test "a cut string's drawing and template have the same shape, on the same board
     expect samples.is_at(drawn[i] - board[0], corner.x * scale, corner.y * scale)
   }
 }
+
+test "only the string that strikes the upper floor has a badge" {
+  var design = samples.quarter_turn_with_strings()
+  design.house.opening_y = 940
+  tab = open_with(design)
+  expect tab.texts(css(".verdict p")).has(
+    "Right 2 strikes the upper floor. "
+      + "Bring the stair further inside the opening, to leave room for its strings."
+  )
+  expect tab.texts(on_sheet("Right 2", ".badge")) == ["strikes the upper floor"]
+  expect tab.count(css("#strings .badge")) == 1
+}
+
+test "a string that no tread meets says so, in place of its housings" {
+  var design = samples.quarter_turn_with_strings()
+  design.route = Route(:right, 0, [0, 1], [:left])
+  (design.rise_count, design.spread, design.timber.nosing) = (23, some(6), 0)
+  tab = open_with(design)
+  expect tab.texts(css("#strings h3")) == ["Right 1", "Left 2", "Right 2"]
+  expect tab.has_text(on_sheet("Left 2", ".housings"), "No tread meets it.")
+  expect housings(tab, "Left 2").is_empty()
+}

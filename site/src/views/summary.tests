@@ -113,3 +113,14 @@ test "treads that are thicker than the lowest rise don't fit, with strings or wi
   enter(tab, "Thickness", 83)
   expect verdict(tab) == ["It fits."]
 }
+
+test "an opening may touch the far wall, and a millimeter past it, takes the top step along" {
+  tab = open_tab("/")
+  enter(tab, "From the left wall", 900)
+  expect verdict(tab) == ["It fits."]
+  enter(tab, "From the left wall", 901)
+  expect tab.texts(css(".verdict p")) == [
+    "Step 14 is in the wall. Move the stair back into the room.",
+    "The opening reaches past the room's walls. Check their measurements.",
+  ]
+}

@@ -1,5 +1,7 @@
 import test_tabs
 import ../geometry/polygon
+import ../rules/design { Design, House, Strings }
+import ../rules/route { Route }
 import ../rules/samples { Choices, is_at }
 import ../rules/stair { set_out }
 import ./helpers { open_with, points_of }
@@ -64,4 +66,33 @@ test "a housed tread's drawing and template have its tongues" with test_tabs {
   expect tab.texts(test_tabs.css("#step-1 .sides text")) == ["940", "280", "940", "280"]
   tab.click("Full-size template of step 1")
   expect tab.downloads()[0].text().contains(`d="M 0 280 L 940 280 L 940 0 L 0 0 Z" stroke="black"`)
+}
+
+test "a string's template has a red line at each of its mitres" with test_tabs {
+  tab = open_with(Design {
+    house: House {
+      floor_height: 2950,
+      floor_thickness: 280,
+      room_x: 3400,
+      room_y: 1800,
+      opening_x: 2400,
+      opening_y: 1800,
+    },
+    route: Route(:right, 50, [850, 100, 1550], [:right, :right]),
+    width: 800,
+    rise_count: 16,
+    strings: Strings { is_on: true },
+  })
+
+  tab.click("Full-size template of Left 2")
+  tab.click("Full-size template of Left 1")
+  (between_turns, lowest) = (tab.downloads()[0].text(), tab.downloads()[1].text())
+  expect tab.downloads()[0].name == "string-left-2.svg"
+  expect between_turns.contains(`width="2044mm" height="359mm"`)
+  expect between_turns.contains(`d="M 46.8 318.61 L 159.8 18.22 Z" stroke="red"`)
+  expect between_turns.contains(`d="M 1863.1 318.61 L 1977.08 15.63 Z" stroke="red"`)
+  for (file, housings, mitres) in [(between_turns, 4, 2), (lowest, 5, 1)] {
+    expect file.lines().count(line => line.contains(`stroke="blue"`)) == housings
+    expect file.lines().count(line => line.contains(`stroke="red"`)) == mitres
+  }
 }
