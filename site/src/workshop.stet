@@ -2,13 +2,13 @@
 import storage
 import extra/undo
 import ./geometry/vector { Vector }
-import ./rules/boards
 import ./rules/checks
 import ./rules/design { Design }
 import ./rules/moves { Grip }
 import ./rules/route { Route }
 import ./rules/stair { set_out }
 import ./rules/string_boards
+import ./rules/treads { treads_of }
 
 data Drag { grip: Grip, shift: Vector }
 
@@ -38,7 +38,7 @@ pub live report = checks.inspect(@layout)
 // drop.
 pub live kept_layout = set_out(@kept)
 pub live kept_report = checks.inspect(@kept_layout)
-pub live treads = boards.treads(@kept_layout)
+pub live treads = treads_of(@kept_layout)
 pub live blanks = string_boards.blanks(@kept_layout)
 
 // Until a step is picked, the one with the least headroom is shown.

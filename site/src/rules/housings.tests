@@ -1,12 +1,12 @@
-import ./boards
 import ./design { Design, Strings, Timber }
 import ./route { Hand, Route }
 import ./samples { Choices }
 import ./stair { set_out }
 import ./survey
+import ./treads { Tread, nosed_outline, treads_of }
 
 fn housings_of(stair: Stair, step: Step) -> List<Housing> {
-  outline = boards.cut_outline(stair, step)
+  outline = nosed_outline(stair, step)
   faces_of(stair.design, stair.course).filter_map(face => housing(stair, step, outline, face))
 }
 
@@ -18,7 +18,7 @@ fn listed(design: Design, number: Int) -> List<Text> {
 }
 
 fn sizes(design: Design) -> List<(Int, Int)> {
-  boards.treads(set_out(design)).map(it => (it.board.length, it.board.width))
+  treads_of(set_out(design)).map(it => (it.board.length, it.board.width))
 }
 
 test "a straight stair's treads are housed with their nosings, and are two tongues longer" {
@@ -44,10 +44,10 @@ test "a tread that goes round a corner is housed in both strings" {
 
 test "tongues join on an inner mitre, and leave a notch at an outer one" {
   stair = set_out(samples.quarter_turn_with_strings())
-  cut = boards.treads(stair)[5]
+  tread = treads_of(stair)[5]
   has_corner = [(920, 920), (900, 900), (30, 50), (50, 50), (50, 30), (30, 30)].map(((x, y)) => {
-    place = cut.board.place(Vector(F64(x), F64(y)))
-    cut.corners.any(corner => (corner - place).length() < 0.01)
+    place = tread.board.place(Vector(F64(x), F64(y)))
+    tread.corners.any(corner => (corner - place).length() < 0.01)
   })
 
   expect has_corner == [true, false, true, true, true, false]
@@ -99,10 +99,10 @@ test "tongues fill their housings round a tight well" (
 fn expect_tongues(design: Design) {
   stair = set_out(design)
   (depth, faces) = (F64(design.strings.housing_depth), faces_of(design, stair.course))
-  bare_treads = boards.treads(set_out(Design { ..design, strings: Strings {} }))
-  for i, cut in boards.treads(stair) {
+  bare_treads = treads_of(set_out(Design { ..design, strings: Strings {} }))
+  for i, tread in treads_of(stair) {
     (bare, slots) = (bare_treads[i], housings_of(stair, stair.steps[i]))
-    outline = boards.cut_outline(stair, stair.steps[i])
+    outline = nosed_outline(stair, stair.steps[i])
     var tongue_area = 0.0
     for face in faces {
       slot = slots.first_where(it => it.string == face.name)
@@ -116,7 +116,7 @@ fn expect_tongues(design: Design) {
         for deep in [0.3, depth / 2.0, depth - 0.3, depth + 0.3] {
           room = room_to_mitres(face, along)
           if deep > room - 0.1 { continue }
-          expect is_timber(cut, face.at(along, depth: deep)) == (is_housed and deep < depth)
+          expect is_timber(tread, face.at(along, depth: deep)) == (is_housed and deep < depth)
         }
       }
 
@@ -127,16 +127,16 @@ fn expect_tongues(design: Design) {
     }
 
     // A corner that's within touch of a face's end is moved onto it.
-    gain = polygon.area(cut.corners) - polygon.area(bare.corners)
+    gain = polygon.area(tread.corners) - polygon.area(bare.corners)
     expect gain.is_near(tongue_area, touch * survey.sides(outline).sum(side => side.length()))
-    expect cut.corners.all(corner => cut.board.bounds().overshoot(corner) < 0.1)
+    expect tread.corners.all(corner => tread.board.bounds().overshoot(corner) < 0.1)
 
     // No cut doubles back on itself.
-    expect cut.marks().all(mark => mark.degrees < 359.0)
+    expect tread.marks().all(mark => mark.degrees < 359.0)
   }
 }
 
-fn is_timber(tread: boards.Tread, point: Vector) -> Bool {
+fn is_timber(tread: Tread, point: Vector) -> Bool {
   survey.is_inside(tread.corners, tread.board.place(point))
 }
 

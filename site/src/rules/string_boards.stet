@@ -3,8 +3,9 @@ import fields
 import ../geometry/incline
 import ../geometry/polygon
 import ../geometry/vector { Vector }
-import ./boards { Board, Mark }
+import ./boards { Board }
 import ./faces { Name }
+import ./marks { Mark, marking, marks_on }
 import ./stair { Stair }
 import ./strings { String }
 
@@ -36,7 +37,7 @@ pub fn Blank.place(self, point: Vector) -> Vector {
   if @name.side == :left { on_left } else { Vector(F64(@board.length) - on_left.x, on_left.y) }
 }
 
-pub fn Blank.marks(self) -> List<Mark> { boards.marks_on(@board, @corners) }
+pub fn Blank.marks(self) -> List<Mark> { marks_on(@board, @corners) }
 
 pub fn Blank.housing_outlines(self) -> List<List<Vector>> {
   @string.housings.map(housing => housing.outline().map(corner => @place(corner)))
@@ -73,8 +74,8 @@ pub HousingMark is fields.Fields
 
 pub fn Blank.housing_marks(self) -> List<HousingMark> {
   @string.housings.map(housing => {
-    (start_along, start_up) = @board.marking(@place(Vector(housing.from(), F64(housing.top))))
-    (end_along, end_up) = @board.marking(@place(Vector(housing.to(), F64(housing.top))))
+    (start_along, start_up) = marking(@board, @place(Vector(housing.from(), F64(housing.top))))
+    (end_along, end_up) = marking(@board, @place(Vector(housing.to(), F64(housing.top))))
     HousingMark {
       step: housing.step,
       height: housing.top,

@@ -4,11 +4,11 @@
 import ../geometry/incline
 import ../geometry/polygon
 import ../geometry/vector { Vector }
-import ./boards
 import ./faces { Face, faces_of }
 import ./housings { Housing }
 import ./route { Hand }
 import ./stair { Stair, Step }
+import ./treads { nosed_outline }
 
 // How far a top edge is worked out past the head. It's more than any margin can bring it back.
 const run_on = 300.0
@@ -73,7 +73,7 @@ pub fn develop(stair: Stair) -> List<String> {
   faces = faces_of(stair.design, stair.course)
   if faces.is_empty() { return [] }
 
-  outlines = stair.steps.map(step => boards.cut_outline(stair, step))
+  outlines = stair.steps.map(step => nosed_outline(stair, step))
   housed = faces.map(face => String {
     face,
     housings: stair.steps.filter_map(
@@ -126,7 +126,7 @@ fn cut_off(take string: String, height: Int) -> String {
 }
 
 spec fn tongue(stair: Stair, step: Step, face: Face) -> Housing? {
-  housings.housing(stair, step, boards.cut_outline(stair, step), face)
+  housings.housing(stair, step, nosed_outline(stair, step), face)
 }
 
 fn edges_on(face: Face, side: Side) -> (List<Vector>, List<Vector>) {

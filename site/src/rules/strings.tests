@@ -287,7 +287,7 @@ test "the cut changes no step or tread, and with strings off changes nothing" (
   design = Design { ..choices.design(), strings: Strings { ..choices.strings, is_head_cut: false } }
   (whole, cut) = (set_out(design), set_out(cut_below(design, below)))
   expect cut.rises == whole.rises and cut.steps == whole.steps
-  expect boards.treads(cut) == boards.treads(whole)
+  expect treads.treads_of(cut) == treads.treads_of(whole)
   expect checks.inspect(cut).readings == checks.inspect(whole).readings
   if not design.strings.is_on {
     expect checks.inspect(cut) == checks.inspect(whole) and develop(cut).is_empty()

@@ -4,11 +4,11 @@ import csv
 import fields
 import icons { Icon }
 import extra/data_table
-import ../rules/boards { Tread }
 import ../rules/checks { Flaw, Report }
 import ../rules/design { Timber }
 import ../rules/stair { Stair }
 import ../rules/string_boards { Blank }
+import ../rules/treads { Tread }
 import ../workshop { change }
 
 // A string has its name in place of a step's number, and none of a step's figures.

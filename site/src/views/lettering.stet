@@ -2,6 +2,7 @@
 import ../geometry/polygon { Bounds }
 import ../geometry/vector { Segment, Vector }
 import ../rules/boards { Board }
+import ../rules/marks
 import ./drafting { Caption, Dimension, Frame }
 
 // Half the height of a figure, with some air, and the width of one digit.
@@ -131,7 +132,7 @@ fn arrange(
   (sides, bounds) = (polygon.sides(corners), Bounds { low: Vector {}, high: size })
   var sheet = Sheet { bounds, corners, lines: sides + lines, captions }
   for i, side in sides {
-    sheet.add_letter(boards.letter(i), sides[(i + sides.size - 1) % sides.size], side)
+    sheet.add_letter(marks.letter(i), sides[(i + sides.size - 1) % sides.size], side)
   }
 
   for i, side in polygon.sides(outline) {

@@ -5,6 +5,7 @@ import ../rules/samples { Choices }
 import ../rules/stair { set_out }
 import ../rules/string_boards
 import ../rules/survey
+import ../rules/treads { treads_of }
 import ./helpers { open_with, points_of }
 
 // The box that some 13-pixel lettering fills.
@@ -69,7 +70,7 @@ test "every tread's letters and figures are clear of its lines, and of each othe
   seed: Int,
   strings: Strings,
 ) {
-  for tread in boards.treads(set_out(Design { ..samples.lifelike(seed), strings })) {
+  for tread in treads_of(set_out(Design { ..samples.lifelike(seed), strings })) {
     frame = Frame(tread.board.bounds(), Vector(400.0, 230.0), 30.0)
     edges = tread.board.bounds().corners().map(corner => frame.place(corner))
     (letters, figures) = arrange(tread.corners, frame, Vector(420.0, 250.0), board_lines(edges), [])
@@ -113,7 +114,7 @@ fn stray_letters(tab: BrowserTab, sheet: Str) -> List<Text> {
   corners = points_of(drawn(tab, "{sheet} :is(.tread, .sawn)", "d"))
   leaders = each_of(tab, sheet, "leader").map(it => survey.sides(points_of(drawn(tab, it, "d")))[0])
   letters = tab.texts(css("{sheet} .letter"))
-  expect letters == List.filled_by(corners.size, boards.letter)
+  expect letters == List.filled_by(corners.size, marks.letter)
 
   var strays = List<Text>()
   for i, target in each_of(tab, sheet, "letter") {
@@ -151,7 +152,7 @@ test "on any tread or string, each letter points to its own corner, and none is 
   choices: Choices,
 ) {
   stair = set_out(Design { ..choices.design(), strings: choices.strings })
-  for tread in boards.treads(stair) {
+  for tread in treads_of(stair) {
     expect_legible(tread.board, tread.corners, Vector(420.0, 250.0), [])
   }
 
@@ -172,7 +173,7 @@ fn expect_legible(board: Board, outline: [Vector], size: Vector, housings: [List
   lines = board_lines(board.bounds().corners().map(corner => frame.place(corner)))
     + housings.flat_map(slot => survey.sides(slot.map(corner => frame.place(corner))))
   (letters, _) = arrange(outline, frame, size, lines, [])
-  expect letters.map(letter => letter.words) == List.filled_by(corners.size, boards.letter)
+  expect letters.map(letter => letter.words) == List.filled_by(corners.size, marks.letter)
 
   leaders = List.filled_by(corners.size, i => leader(corners[i], letters[i])).filter_map(it => it)
   (places, ink) = (letters.map(it => it.spine.at(0.5)), survey.sides(corners) + lines + leaders)

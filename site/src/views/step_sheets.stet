@@ -2,9 +2,10 @@
 import browser
 import icons { Icon }
 import extra/data_table
-import ../rules/boards { Mark, Tread }
 import ../rules/checks { Flaw, Report }
+import ../rules/marks { Mark }
 import ../rules/stair { Stair }
+import ../rules/treads { Tread }
 import ./template
 import ./tread_drawing { TreadDrawing }
 

@@ -7,7 +7,6 @@ import ../geometry/vector { Vector }
 import ../rules/checks { Report }
 import ../rules/clashes { Clash }
 import ../rules/design { Design }
-import ../rules/faces { End }
 import ../rules/string_boards { Blank, HousingMark }
 import ./drafting { Frame }
 import ./lettering { BoardFigures, Label }
@@ -21,14 +20,6 @@ const largest_board = Vector(760.0, 300.0)
 table warning(clash: Clash) -> Str {
   :wall        => "in the wall"
   :upper_floor => "strikes the upper floor"
-}
-
-fn cut(end: End, thickness: Int) -> Text {
-  match end {
-    :square => "cut plumb and square"
-    :inner_mitre => "mitred, with its back {thickness} short of its face"
-    :outer_mitre => "mitred, with its back {thickness} past its face"
-  }
 }
 
 fn slug(blank: Blank) -> Text { "{blank.name.side.name}-{blank.name.flight}" }
@@ -69,7 +60,8 @@ pub view StringSheets(design: Design, report: Report, blanks: List<Blank>) {
         <div class="long"><StringDrawing blank={blank} thickness={@thickness}/></div>
         <p class="note">
           "Its face is {polygon.round(face.length)} long on the plan. "
-          "The lower end is {cut(face.lower, @thickness)}. The upper end is {cut(face.upper, @thickness)}. "
+          "The lower end is {wording.string_end(face.lower, @thickness)}. "
+          "The upper end is {wording.string_end(face.upper, @thickness)}. "
           "Housings are {design.timber.thickness} high and {design.strings.housing_depth} deep."
         </p>
         if blank.string.cut is some(height) {

@@ -1,7 +1,8 @@
 // A tread's or a string's outline at full size, as an SVG file for a plotter or a router.
 import ../geometry/vector { Vector }
-import ../rules/boards { Board, Tread }
+import ../rules/boards { Board }
 import ../rules/string_boards { Blank }
+import ../rules/treads { Tread }
 import ./drafting
 
 const margin = 10

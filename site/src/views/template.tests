@@ -30,7 +30,7 @@ test "a winder's template is top side up, whichever way the stair turns" with te
 }
 
 test "every template has its tread and its board, at full size" (choices: Choices) {
-  for tread in boards.treads(set_out(choices.design())) {
+  for tread in treads.treads_of(set_out(choices.design())) {
     (file, length, width) = (svg(tread), tread.board.length + 20, tread.board.width + 20)
     expect file.contains("width=\"{length}mm\" height=\"{width}mm\"")
     expect file.contains("viewBox=\"-10 -10 {length} {width}\"") and not file.contains("transform")
@@ -46,7 +46,7 @@ test "a template can be laid on its step in the plan, without turning it over" (
   var design = choices.design()
   design.timber.nosing = 0
   stair = set_out(design)
-  for i, tread in boards.treads(stair) {
+  for i, tread in treads.treads_of(stair) {
     (on_plan, drawn) = (polygon.tidy(stair.steps[i].outline), drawn_in(svg(tread), "black"))
     expect drawn.size == on_plan.size
 

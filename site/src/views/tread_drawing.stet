@@ -1,7 +1,7 @@
 // A dimensioned drawing of one tread, as it lies on its board.
 import ../geometry/vector { Segment, Vector }
-import ../rules/boards { Tread }
 import ../rules/stair { Stair }
+import ../rules/treads { Tread }
 import ./drafting { Caption, Frame }
 import ./lettering { BoardFigures, Label }
 import ./wording

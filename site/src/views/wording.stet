@@ -1,7 +1,7 @@
 // Puts a stair's figures and faults into words.
 import ../rules/checks { Fault, Flaw, Report }
 import ../rules/design { Design, Limits }
-import ../rules/faces { Name }
+import ../rules/faces { End, Name }
 import ../rules/stair { Stair }
 
 // Such as "7 × 185 + 8 × 186 = 2783".
@@ -23,6 +23,14 @@ pub fn rise(stair: Stair) -> Text {
 pub fn going(stair: Stair) -> Text {
   tenths = stair.steps[0].going / 100
   "{tenths / 10}.{tenths % 10}"
+}
+
+pub fn string_end(end: End, thickness: Int) -> Text {
+  match end {
+    :square => "cut plumb and square"
+    :inner_mitre => "mitred, with its back {thickness} short of its face"
+    :outer_mitre => "mitred, with its back {thickness} past its face"
+  }
 }
 
 // Where the strings are cut off, and why, if that isn't where the builder wanted.

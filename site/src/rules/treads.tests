@@ -6,7 +6,7 @@ import ./stair { set_out }
 import ./survey
 
 fn sizes(design: Design) -> List<(Int, Int)> {
-  treads(set_out(design)).map(it => (it.board.length, it.board.width))
+  treads_of(set_out(design)).map(it => (it.board.length, it.board.width))
 }
 
 test "a square tread needs its going and the nosing, but the top one stops at the floor" {
@@ -18,7 +18,7 @@ test "a kite is marked out along its longest side" {
   design.timber.nosing = 0
 
   // Its long sides are 900 / cos 30°, and its short ones are 900 × (1 - tan 30°).
-  kite = treads(set_out(design))[1]
+  kite = treads_of(set_out(design))[1]
   expect (kite.board.length, kite.board.width) == (1230, 520)
   expect kite.marks().map(mark => (mark.along, mark.up, mark.to_next, mark.degrees)) == [
     (190, 0, 1039, 120.0),
@@ -30,9 +30,9 @@ test "a kite is marked out along its longest side" {
 
 test "the smallest board for a zigzag tread lies along none of its sides" {
   route = Route(:left, 0, [201, 817, 1954], [:left, :right])
-  cut = treads(set_out(Design { route, width: 762, rise_count: 3, spread: 0 }))[0]
-  for side in polygon.sides(cut.corners) {
-    expect cut.board.area() < board_along(cut.corners, side.direction()).area()
+  tread = treads_of(set_out(Design { route, width: 762, rise_count: 3, spread: 0 }))[0]
+  for side in polygon.sides(tread.corners) {
+    expect tread.board.area() < boards.board_along(tread.corners, side.direction()).area()
   }
 }
 
@@ -43,13 +43,13 @@ test "the grain can be kept along the front edge, at some cost in timber" {
   expect sizes(design).sum(((length, width)) => length * width) > least
 
   stair = set_out(design)
-  for i, it in treads(stair) { expect it.board.grain == stair.steps[i].front.direction() }
+  for i, it in treads_of(stair) { expect it.board.grain == stair.steps[i].front.direction() }
 }
 
 test "each tread fits its board, and no board at another angle is smaller" (choices: Choices) {
   stair = set_out(choices.design())
   for step in stair.steps {
-    (board, corners) = (tread(stair, step).board, cut_outline(stair, step))
+    (board, corners) = (tread_of(stair, step).board, nosed_outline(stair, step))
     edges = board.bounds()
     expect (corners + step.outline).all(corner => edges.overshoot(board.place(corner)) < 0.1)
 
@@ -60,7 +60,7 @@ test "each tread fits its board, and no board at another angle is smaller" (choi
 
     for degrees in 0..90 {
       angle = F64(degrees).to_radians()
-      other = board_along(corners, Vector(angle.cos(), angle.sin()))
+      other = boards.board_along(corners, Vector(angle.cos(), angle.sin()))
 
       // Rounding up may have added a millimeter each way.
       expect other.area() > (board.length - 1) * (board.width - 1)
@@ -71,7 +71,7 @@ test "each tread fits its board, and no board at another angle is smaller" (choi
 test "a tapered tread reaches under the next by the nosing, all the way across" {
   stair = set_out(Design {})
   for step in stair.steps[..13] {
-    under = cut_outline(stair, step).map(corner => step.back.offset_of(corner).round_to(2))
+    under = nosed_outline(stair, step).map(corner => step.back.offset_of(corner).round_to(2))
     expect under.max() == 30.0 and under.count(depth => depth == 30.0) == 2
   }
 }
@@ -79,12 +79,12 @@ test "a tapered tread reaches under the next by the nosing, all the way across" 
 test "a tread doesn't reach across the well, under a step that takes in both turns" {
   route = Route(:right, 0, [9496, 100, 6524], [:left, :left])
   stair = set_out(Design { route, width: 1268, rise_count: 17, inset: 241 })
-  (step, cut) = (stair.steps[8], treads(stair)[8])
+  (step, tread) = (stair.steps[8], treads_of(stair)[8])
 
   // The well begins 2.6 past the back edge, so the strip goes round its corner for a nosing.
-  gain = polygon.area(cut.corners) - polygon.area(step.outline)
+  gain = polygon.area(tread.corners) - polygon.area(step.outline)
   expect gain.is_near(1268.0 * 30.0 + 30.0 * 27.4, 1.0)
-  expect (cut.board.length, cut.board.width) == (1268 + 30, 1055 + 30)
+  expect (tread.board.length, tread.board.width) == (1268 + 30, 1055 + 30)
 }
 
 test "a tread has no tongue along the next flight, under a step that takes in a turn" {
@@ -97,14 +97,14 @@ test "a strip ends at the string, though the next step's tip comes back within a
   route = Route(:left, 0, [0, 100, 827], [:left, :left])
   var design = Design { route, width: 603, rise_count: 5, spread: 0 }
   design.timber.nosing = 43
-  expect treads(set_out(design))[0].marks().map(mark => mark.to_next) == [603, 594, 610, 689]
+  expect treads_of(set_out(design))[0].marks().map(mark => mark.to_next) == [603, 594, 610, 689]
 }
 
 test "a strip that just reaches a corner of the well has no whisker beyond it" {
   // Step 7 ends in the middle of the well, which is two nosings wide.
   route = Route(:left, 0, [1100, 100, 1100], [:left, :left])
-  cut = treads(set_out(Design { route, timber: Timber { nosing: 50 } }))[6]
-  expect cut.marks().map(mark => mark.degrees) == [23.4, 66.6, 90.0, 90.0, 270.0]
+  tread = treads_of(set_out(Design { route, timber: Timber { nosing: 50 } }))[6]
+  expect tread.marks().map(mark => mark.degrees) == [23.4, 66.6, 90.0, 90.0, 270.0]
 }
 
 test "a winder's strip still reaches the string when the going is just over 300" {
@@ -112,8 +112,8 @@ test "a winder's strip still reaches the string when the going is just over 300"
   // under it runs on for about two nosings.
   (lowest, board_length) = each((1064, 1191), (1066, 1190))
   route = Route(:right, 0, [lowest, 100, 1700], [:left, :left])
-  cut = treads(set_out(Design { route }))[6]
-  expect cut.corners.size == 5 and cut.board.length == board_length
+  tread = treads_of(set_out(Design { route }))[6]
+  expect tread.corners.size == 5 and tread.board.length == board_length
 }
 
 test "a tread is what's seen of its step, and a nosing's depth of the next" (choices: Choices) {
@@ -132,15 +132,15 @@ test "no going that's walked in one stride leaves a hole under a nosing" (seed: 
 
 fn expect_whole_strips(stair: Stair, horn: F64) {
   nosing = F64(stair.design.timber.nosing)
-  for i, cut in treads(stair) {
+  for i, tread in treads_of(stair) {
     (step, above) = (stair.steps[i], stair.steps.get(i + 1)?.outline else [])
     for point in points_along(step.back, nosing) {
       if survey.is_on(step.outline, point) or survey.is_on(above, point) { continue }
       is_in_strip = survey.is_inside(above, point)
         and 0.0 < survey.depth_past(step.back, point) < nosing
         and survey.beyond_ends(step.back, point) < horn
-        and not is_cut_off(stair, step.back, point)
-      is_timber = survey.is_inside(cut.corners, cut.board.place(point))
+        and not is_out_of_reach(stair, step.back, point)
+      is_timber = survey.is_inside(tread.corners, tread.board.place(point))
       expect is_timber == (survey.is_inside(step.outline, point) or is_in_strip)
     }
   }
@@ -159,7 +159,7 @@ fn points_along(edge: Segment, nosing: F64) -> List<Vector> {
 }
 
 // Whether the strip would have to get round a nearby inner corner that's more than a nosing in.
-fn is_cut_off(stair: Stair, back: Segment, point: Vector) -> Bool {
+fn is_out_of_reach(stair: Stair, back: Segment, point: Vector) -> Bool {
   survey.beyond_ends(back, point) > 0.0 and stair.course.turns.any(turn => {
     corner = turn.inner_corner
     outward = if turn.hand == :right { back.direction() } else { -back.direction() }
@@ -171,8 +171,8 @@ fn is_cut_off(stair: Stair, back: Segment, point: Vector) -> Bool {
 
 // How far a strip may follow the string past the end of its step's back edge.
 fn longest_horn(stair: Stair) -> F64 {
-  is_cut = stair.going() > min(400.0, stair.course.inset * pi / 2.0)
-  if is_cut { F64(stair.design.timber.nosing) } else { max(300.0, stair.going()) }
+  is_square_ended = stair.going() > min(400.0, stair.course.inset * pi / 2.0)
+  if is_square_ended { F64(stair.design.timber.nosing) } else { max(300.0, stair.going()) }
 }
 
 test "all that a tread gains is one strip along its back edge" (choices: Choices) {
@@ -190,14 +190,14 @@ fn expect_one_strip(design: Design) {
   stair = set_out(design)
   nosing = F64(stair.design.timber.nosing)
   for step in stair.steps {
-    for corner in cut_outline(stair, step) {
+    for corner in nosed_outline(stair, step) {
       if step.outline.has(corner) { continue }
       expect -polygon.hair < survey.depth_past(step.back, corner) < nosing + polygon.hair
       expect survey.beyond_ends(step.back, corner) < longest_horn(stair) + polygon.hair
     }
 
     // A strip that came in two pieces would be joined by sides that lie on one another.
-    corners = tread(stair, step).corners
+    corners = tread_of(stair, step).corners
     for side in survey.sides(corners) {
       expect corners.count(corner => survey.distance(side, corner) < 1e-6) == 2
     }
@@ -210,23 +210,24 @@ test "a tread that's as sharp as a needle keeps its tip" {
   design.timber.nosing = 0
   stair = set_out(design)
   for step in stair.steps {
-    board = tread(stair, step).board
+    board = tread_of(stair, step).board
     expect step.outline.all(corner => board.bounds().overshoot(board.place(corner)) < 0.1)
   }
 }
 
 test "a tread's marks lead round it as it lies on the plan, and span its board" (choices: Choices) {
   stair = set_out(choices.design())
-  for i, cut in treads(stair) {
-    (on_plan, marks) = (survey.sides(polygon.tidy(cut_outline(stair, stair.steps[i]))), cut.marks())
+  for i, tread in treads_of(stair) {
+    (on_plan, marks) =
+      (survey.sides(polygon.tidy(nosed_outline(stair, stair.steps[i]))), tread.marks())
     marked = survey.sides(marks.map(mark => Vector(F64(mark.along), F64(mark.up))))
-    expect cut.number == i + 1 and marks.size == on_plan.size
+    expect tread.number == i + 1 and marks.size == on_plan.size
 
     // The board isn't turned so that the front edge faces away from the reader.
-    expect cut.board.grain.dot(stair.steps[i].front.direction()) >= 0.0
+    expect tread.board.grain.dot(stair.steps[i].front.direction()) >= 0.0
 
     // Someone who faces along the grain has the board's far edge on their left.
-    (along, up) = (cut.board.grain, -cut.board.grain.to_right())
+    (along, up) = (tread.board.grain, -tread.board.grain.to_right())
     for k, side in on_plan {
       run = marked[k].to - marked[k].from
       expect (along * run.x + up * run.y - (side.to - side.from)).length() < 1.42
@@ -236,8 +237,8 @@ test "a tread's marks lead round it as it lies on the plan, and span its board" 
     expect marks
       .sum(mark => mark.degrees)
       .is_near(180.0 * F64(marks.size - 2), 0.051 * F64(marks.size))
-    expect_span(marks.map(mark => mark.along), cut.board.length)
-    expect_span(marks.map(mark => mark.up), cut.board.width)
+    expect_span(marks.map(mark => mark.along), tread.board.length)
+    expect_span(marks.map(mark => mark.up), tread.board.width)
   }
 }
 
