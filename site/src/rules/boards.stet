@@ -5,6 +5,10 @@ import ../geometry/vector { Vector }
 // A rectangle on the plan, in whole millimeters, whose length runs along `grain`.
 pub data Board { length: Int, width: Int, grain: Vector, origin: Vector }
 
+// A tread or a string as it lies on its board. Its corners go anticlockwise, and are measured from
+// the board's top left corner.
+pub data Shape { board: Board, corners: List<Vector> }
+
 // The smallest rectangle round a polygon has a side along its convex hull, and so in line with two
 // of its corners. There are so few that every pair can be tried. In a tie, `front` wins.
 pub fn smallest_board(corners: [Vector], front: Vector) -> Board {

@@ -1,4 +1,5 @@
 import ./design { Design, Strings, Timber }
+import ./marks { marks_of }
 import ./route { Hand, Route }
 import ./samples { Choices }
 import ./stair { set_out }
@@ -18,7 +19,7 @@ fn listed(design: Design, number: Int) -> List<Text> {
 }
 
 fn sizes(design: Design) -> List<(Int, Int)> {
-  treads_of(set_out(design)).map(it => (it.board.length, it.board.width))
+  treads_of(set_out(design)).map(it => (it.shape.board.length, it.shape.board.width))
 }
 
 test "a straight stair's treads are housed with their nosings, and are two tongues longer" {
@@ -46,8 +47,8 @@ test "tongues join on an inner mitre, and leave a notch at an outer one" {
   stair = set_out(samples.quarter_turn_with_strings())
   tread = treads_of(stair)[5]
   has_corner = [(920, 920), (900, 900), (30, 50), (50, 50), (50, 30), (30, 30)].map(((x, y)) => {
-    place = tread.board.place(Vector(F64(x), F64(y)))
-    tread.corners.any(corner => (corner - place).length() < 0.01)
+    place = tread.shape.board.place(Vector(F64(x), F64(y)))
+    tread.shape.corners.any(corner => (corner - place).length() < 0.01)
   })
 
   expect has_corner == [true, false, true, true, true, false]
@@ -127,17 +128,17 @@ fn expect_tongues(design: Design) {
     }
 
     // A corner that's within touch of a face's end is moved onto it.
-    gain = polygon.area(tread.corners) - polygon.area(bare.corners)
+    gain = polygon.area(tread.shape.corners) - polygon.area(bare.shape.corners)
     expect gain.is_near(tongue_area, touch * survey.sides(outline).sum(side => side.length()))
-    expect tread.corners.all(corner => tread.board.bounds().overshoot(corner) < 0.1)
+    expect tread.shape.corners.all(corner => tread.shape.board.bounds().overshoot(corner) < 0.1)
 
     // No cut doubles back on itself.
-    expect tread.marks().all(mark => mark.degrees < 359.0)
+    expect marks_of(tread.shape).all(mark => mark.degrees < 359.0)
   }
 }
 
 fn is_timber(tread: Tread, point: Vector) -> Bool {
-  survey.is_inside(tread.corners, tread.board.place(point))
+  survey.is_inside(tread.shape.corners, tread.shape.board.place(point))
 }
 
 // Places just inside and outside a housing's ends, and others all along the face.

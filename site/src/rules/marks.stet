@@ -2,7 +2,7 @@
 import fields
 import ../geometry/polygon
 import ../geometry/vector { Segment, Vector }
-import ./boards { Board }
+import ./boards { Board, Shape }
 
 // One corner: where it is on the board, the length of the side that leaves it, and its angle.
 pub data Mark { key letter: Text, along: Int, up: Int, to_next: Int, degrees: F64 }
@@ -21,10 +21,10 @@ pub fn marking(board: Board, point: Vector) -> (Int, Int) {
   (polygon.round(point.x), polygon.round(F64(board.width) - point.y))
 }
 
-pub fn marks_on(board: Board, corners: [Vector]) -> List<Mark> {
-  sides = polygon.sides(corners)
+pub fn marks_of(shape: Shape) -> List<Mark> {
+  sides = polygon.sides(shape.corners)
   List.filled_by(sides.size, i => {
-    (along, up) = marking(board, sides[i].from)
+    (along, up) = marking(shape.board, sides[i].from)
     Mark {
       letter: letter(i),
       along,

@@ -3,14 +3,14 @@ import fields
 import ../geometry/incline
 import ../geometry/polygon
 import ../geometry/vector { Vector }
-import ./boards { Board }
+import ./boards { Shape }
 import ./faces { Name }
-import ./marks { Mark, marking, marks_on }
+import ./marks { marking }
 import ./stair { Stair }
 import ./strings { String }
 
-// A string, housed face up on its board. Its corners are measured from the board's top left corner.
-pub data Blank { key name: Name, string: String, board: Board, corners: List<Vector> }
+// A string, housed face up on its board.
+pub data Blank { key name: Name, string: String, shape: Shape }
 
 pub fn blanks(stair: Stair) -> List<Blank> {
   strings.develop(stair).map(string => blank(string, stair.design.strings.thickness))
@@ -19,11 +19,11 @@ pub fn blanks(stair: Stair) -> List<Blank> {
 fn blank(string: String, thickness: Int) -> Blank {
   outline = string.outline(thickness)
   board = boards.smallest_board(outline.map(upright), upright(Vector(1.0, 1.0).unit()))
-  var laid = Blank { name: string.face.name, string, board, corners: [] }
-  laid.corners = outline.map(corner => laid.place(corner))
+  var laid = Blank { name: string.face.name, string, shape: Shape { board, corners: [] } }
+  laid.shape.corners = outline.map(corner => laid.place(corner))
 
   // In a mirror they'd go clockwise.
-  if laid.name.side == :right { laid.corners[1..].reverse() }
+  if laid.name.side == :right { laid.shape.corners[1..].reverse() }
   laid
 }
 
@@ -33,11 +33,13 @@ fn upright(point: Vector) -> Vector { Vector(point.x, -point.y) }
 // Where a point of the string falls on its board. Seen from the treads, a left string climbs to the
 // right, and a right one is its mirror image.
 pub fn Blank.place(self, point: Vector) -> Vector {
-  on_left = @board.place(upright(point))
-  if @name.side == :left { on_left } else { Vector(F64(@board.length) - on_left.x, on_left.y) }
+  on_left = @shape.board.place(upright(point))
+  if @name.side == :left {
+    on_left
+  } else {
+    Vector(F64(@shape.board.length) - on_left.x, on_left.y)
+  }
 }
-
-pub fn Blank.marks(self) -> List<Mark> { marks_on(@board, @corners) }
 
 pub fn Blank.housing_outlines(self) -> List<List<Vector>> {
   @string.housings.map(housing => housing.outline().map(corner => @place(corner)))
@@ -74,8 +76,9 @@ pub HousingMark is fields.Fields
 
 pub fn Blank.housing_marks(self) -> List<HousingMark> {
   @string.housings.map(housing => {
-    (start_along, start_up) = marking(@board, @place(Vector(housing.from(), F64(housing.top))))
-    (end_along, end_up) = marking(@board, @place(Vector(housing.to(), F64(housing.top))))
+    (start_along, start_up) =
+      marking(@shape.board, @place(Vector(housing.from(), F64(housing.top))))
+    (end_along, end_up) = marking(@shape.board, @place(Vector(housing.to(), F64(housing.top))))
     HousingMark {
       step: housing.step,
       height: housing.top,

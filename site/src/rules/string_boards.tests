@@ -1,5 +1,6 @@
 import ../geometry/vector { Segment }
 import ./design { Design }
+import ./marks { marks_of }
 import ./route { Route }
 import ./samples { Choices, cut_below }
 import ./stair { set_out }
@@ -7,10 +8,12 @@ import ./survey
 
 test "a straight stair's strings are mirror images, on boards of 4319 × 287" {
   [left, right] = blanks(set_out(samples.straight_with_strings())) else panic("there are two")
-  expect [left, right].all(it => (it.board.length, it.board.width) == (4319, 287))
-  for corner in left.corners + left.housing_outlines().flat_map(outline => outline) {
+  expect [left, right].all(it => (it.shape.board.length, it.shape.board.width) == (4319, 287))
+  for corner in left.shape.corners + left.housing_outlines().flat_map(outline => outline) {
     mirrored = Vector(4319.0 - corner.x, corner.y)
-    expect (right.corners + right.housing_outlines().flat_map(outline => outline)).has(mirrored)
+    expect (right.shape.corners + right.housing_outlines().flat_map(outline => outline)).has(
+      mirrored
+    )
   }
 
   // The board lies along the pitch of 4 in 5, and step 1's top front corner is 40 from its far
@@ -30,7 +33,7 @@ test "a straight stair's strings are mirror images, on boards of 4319 × 287" {
 }
 
 fn sizes(design: Design) -> List<(Int, Int)> {
-  blanks(set_out(design)).map(it => (it.board.length, it.board.width))
+  blanks(set_out(design)).map(it => (it.shape.board.length, it.shape.board.width))
 }
 
 test "a string that's cut has the smallest board round what's left" {
@@ -51,13 +54,14 @@ test "a mitre's line stops at the cut" {
 
 test "each string fits its board, and no board at another angle is smaller" (choices: Choices) {
   for it in blanks(set_out(choices.with_strings())) {
-    expect it.corners.all(corner => it.board.bounds().overshoot(corner) < 0.1)
+    expect it.shape.corners.all(corner => it.shape.board.bounds().overshoot(corner) < 0.1)
     for degrees in 0..90 {
       axis = Vector(F64(degrees).to_radians().cos(), F64(degrees).to_radians().sin())
-      other = polygon.bounds(it.corners.map(corner => corner.seen_along(axis))).extent()
+      other = polygon.bounds(it.shape.corners.map(corner => corner.seen_along(axis))).extent()
 
       // Rounding up may have added a millimeter each way.
-      expect (other.x + 1.0) * (other.y + 1.0) > F64((it.board.length - 1) * (it.board.width - 1))
+      expect (other.x + 1.0) * (other.y + 1.0)
+        > F64((it.shape.board.length - 1) * (it.shape.board.width - 1))
     }
   }
 }
@@ -77,13 +81,13 @@ test "a string lies housed face up, and its marks put each housing in its place"
         (mark.start_along, mark.start_up, mark.start),
         (mark.end_along, mark.end_up, mark.end),
       ] {
-        marked = Vector(F64(along), F64(it.board.width - height)) - origin
+        marked = Vector(F64(along), F64(it.shape.board.width - height)) - origin
         expect marked.dot(up).is_near(F64(mark.height), 0.71)
         expect marked.dot(ahead).is_near(F64(level), 1.21)
       }
     }
 
-    marks = it.marks()
+    marks = marks_of(it.shape)
     expect marks
       .sum(mark => mark.degrees)
       .is_near(180.0 * F64(marks.size - 2), 0.051 * F64(marks.size))
@@ -96,7 +100,7 @@ test "a mitre's line is at the end of an outer face, and a thickness inside an i
     [line] = laid[i].mitre_lines(50) else panic("each has one mitre")
     plumb = Segment(laid[i].place(Vector(x, 0.0)), laid[i].place(Vector(x, 5000.0)))
     expect line.all(
-      end => survey.distance(plumb, end) < 0.01 and survey.is_on(laid[i].corners, end)
+      end => survey.distance(plumb, end) < 0.01 and survey.is_on(laid[i].shape.corners, end)
     )
   }
 }

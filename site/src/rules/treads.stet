@@ -1,16 +1,15 @@
 // The shape that each tread is sawn to: its step, a strip under the next one's nosing, and tongues.
 import ../geometry/polygon
 import ../geometry/vector { Segment, Vector }
-import ./boards { Board }
+import ./boards { Shape }
 import ./housings
-import ./marks { Mark, marks_on }
 import ./stair { Stair, Step }
 
 // Beyond this, a step in a tight half turn can curl back to its own front edge's line.
 const longest_usual_going = 400.0
 
-// A tread, top side up on its board. Its corners are measured from the board's top left corner.
-pub data Tread { key number: Int, board: Board, corners: List<Vector> }
+// It lies top side up on its board.
+pub data Tread { key number: Int, shape: Shape }
 
 pub fn treads_of(stair: Stair) -> List<Tread> { stair.steps.map(step => tread_of(stair, step)) }
 
@@ -23,7 +22,8 @@ fn tread_of(stair: Stair, step: Step) -> Tread {
     boards.smallest_board(corners, front)
   }
 
-  Tread { number: step.number, board, corners: corners.map(corner => board.place(corner)) }
+  shape = Shape { board, corners: corners.map(corner => board.place(corner)) }
+  Tread { number: step.number, shape }
 }
 
 // What's seen of the step, and the strip of it that lies under the next one's nosing. The top step
@@ -53,5 +53,3 @@ fn nosing_of(stair: Stair, step: Step) -> List<Vector> {
 
   strip
 }
-
-pub fn Tread.marks(self) -> List<Mark> { marks_on(@board, @corners) }

@@ -1,12 +1,13 @@
 import math { pi }
 import ./design { Design, Timber }
+import ./marks { marks_of }
 import ./route { Route }
 import ./samples { Choices }
 import ./stair { set_out }
 import ./survey
 
 fn sizes(design: Design) -> List<(Int, Int)> {
-  treads_of(set_out(design)).map(it => (it.board.length, it.board.width))
+  treads_of(set_out(design)).map(it => (it.shape.board.length, it.shape.board.width))
 }
 
 test "a square tread needs its going and the nosing, but the top one stops at the floor" {
@@ -19,8 +20,8 @@ test "a kite is marked out along its longest side" {
 
   // Its long sides are 900 / cos 30°, and its short ones are 900 × (1 - tan 30°).
   kite = treads_of(set_out(design))[1]
-  expect (kite.board.length, kite.board.width) == (1230, 520)
-  expect kite.marks().map(mark => (mark.along, mark.up, mark.to_next, mark.degrees)) == [
+  expect (kite.shape.board.length, kite.shape.board.width) == (1230, 520)
+  expect marks_of(kite.shape).map(mark => (mark.along, mark.up, mark.to_next, mark.degrees)) == [
     (190, 0, 1039, 120.0),
     (1229, 0, 1039, 30.0),
     (329, 520, 380, 120.0),
@@ -31,8 +32,9 @@ test "a kite is marked out along its longest side" {
 test "the smallest board for a zigzag tread lies along none of its sides" {
   route = Route(:left, 0, [201, 817, 1954], [:left, :right])
   tread = treads_of(set_out(Design { route, width: 762, rise_count: 3, spread: 0 }))[0]
-  for side in polygon.sides(tread.corners) {
-    expect tread.board.area() < boards.board_along(tread.corners, side.direction()).area()
+  for side in polygon.sides(tread.shape.corners) {
+    expect tread.shape.board.area()
+      < boards.board_along(tread.shape.corners, side.direction()).area()
   }
 }
 
@@ -43,13 +45,15 @@ test "the grain can be kept along the front edge, at some cost in timber" {
   expect sizes(design).sum(((length, width)) => length * width) > least
 
   stair = set_out(design)
-  for i, it in treads_of(stair) { expect it.board.grain == stair.steps[i].front.direction() }
+  for i, it in treads_of(stair) {
+    expect it.shape.board.grain == stair.steps[i].front.direction()
+  }
 }
 
 test "each tread fits its board, and no board at another angle is smaller" (choices: Choices) {
   stair = set_out(choices.design())
   for step in stair.steps {
-    (board, corners) = (tread_of(stair, step).board, nosed_outline(stair, step))
+    (board, corners) = (tread_of(stair, step).shape.board, nosed_outline(stair, step))
     edges = board.bounds()
     expect (corners + step.outline).all(corner => edges.overshoot(board.place(corner)) < 0.1)
 
@@ -82,9 +86,9 @@ test "a tread doesn't reach across the well, under a step that takes in both tur
   (step, tread) = (stair.steps[8], treads_of(stair)[8])
 
   // The well begins 2.6 past the back edge, so the strip goes round its corner for a nosing.
-  gain = polygon.area(tread.corners) - polygon.area(step.outline)
+  gain = polygon.area(tread.shape.corners) - polygon.area(step.outline)
   expect gain.is_near(1268.0 * 30.0 + 30.0 * 27.4, 1.0)
-  expect (tread.board.length, tread.board.width) == (1268 + 30, 1055 + 30)
+  expect (tread.shape.board.length, tread.shape.board.width) == (1268 + 30, 1055 + 30)
 }
 
 test "a tread has no tongue along the next flight, under a step that takes in a turn" {
@@ -97,14 +101,15 @@ test "a strip ends at the string, though the next step's tip comes back within a
   route = Route(:left, 0, [0, 100, 827], [:left, :left])
   var design = Design { route, width: 603, rise_count: 5, spread: 0 }
   design.timber.nosing = 43
-  expect treads_of(set_out(design))[0].marks().map(mark => mark.to_next) == [603, 594, 610, 689]
+  expect marks_of(treads_of(set_out(design))[0].shape).map(mark => mark.to_next)
+    == [603, 594, 610, 689]
 }
 
 test "a strip that just reaches a corner of the well has no whisker beyond it" {
   // Step 7 ends in the middle of the well, which is two nosings wide.
   route = Route(:left, 0, [1100, 100, 1100], [:left, :left])
   tread = treads_of(set_out(Design { route, timber: Timber { nosing: 50 } }))[6]
-  expect tread.marks().map(mark => mark.degrees) == [23.4, 66.6, 90.0, 90.0, 270.0]
+  expect marks_of(tread.shape).map(mark => mark.degrees) == [23.4, 66.6, 90.0, 90.0, 270.0]
 }
 
 test "a winder's strip still reaches the string when the going is just over 300" {
@@ -113,7 +118,7 @@ test "a winder's strip still reaches the string when the going is just over 300"
   (lowest, board_length) = each((1064, 1191), (1066, 1190))
   route = Route(:right, 0, [lowest, 100, 1700], [:left, :left])
   tread = treads_of(set_out(Design { route }))[6]
-  expect tread.corners.size == 5 and tread.board.length == board_length
+  expect tread.shape.corners.size == 5 and tread.shape.board.length == board_length
 }
 
 test "a tread is what's seen of its step, and a nosing's depth of the next" (choices: Choices) {
@@ -140,7 +145,7 @@ fn expect_whole_strips(stair: Stair, horn: F64) {
         and 0.0 < survey.depth_past(step.back, point) < nosing
         and survey.beyond_ends(step.back, point) < horn
         and not is_out_of_reach(stair, step.back, point)
-      is_timber = survey.is_inside(tread.corners, tread.board.place(point))
+      is_timber = survey.is_inside(tread.shape.corners, tread.shape.board.place(point))
       expect is_timber == (survey.is_inside(step.outline, point) or is_in_strip)
     }
   }
@@ -197,7 +202,7 @@ fn expect_one_strip(design: Design) {
     }
 
     // A strip that came in two pieces would be joined by sides that lie on one another.
-    corners = tread_of(stair, step).corners
+    corners = tread_of(stair, step).shape.corners
     for side in survey.sides(corners) {
       expect corners.count(corner => survey.distance(side, corner) < 1e-6) == 2
     }
@@ -210,7 +215,7 @@ test "a tread that's as sharp as a needle keeps its tip" {
   design.timber.nosing = 0
   stair = set_out(design)
   for step in stair.steps {
-    board = tread_of(stair, step).board
+    board = tread_of(stair, step).shape.board
     expect step.outline.all(corner => board.bounds().overshoot(board.place(corner)) < 0.1)
   }
 }
@@ -219,15 +224,15 @@ test "a tread's marks lead round it as it lies on the plan, and span its board" 
   stair = set_out(choices.design())
   for i, tread in treads_of(stair) {
     (on_plan, marks) =
-      (survey.sides(polygon.tidy(nosed_outline(stair, stair.steps[i]))), tread.marks())
+      (survey.sides(polygon.tidy(nosed_outline(stair, stair.steps[i]))), marks_of(tread.shape))
     marked = survey.sides(marks.map(mark => Vector(F64(mark.along), F64(mark.up))))
     expect tread.number == i + 1 and marks.size == on_plan.size
 
     // The board isn't turned so that the front edge faces away from the reader.
-    expect tread.board.grain.dot(stair.steps[i].front.direction()) >= 0.0
+    expect tread.shape.board.grain.dot(stair.steps[i].front.direction()) >= 0.0
 
     // Someone who faces along the grain has the board's far edge on their left.
-    (along, up) = (tread.board.grain, -tread.board.grain.to_right())
+    (along, up) = (tread.shape.board.grain, -tread.shape.board.grain.to_right())
     for k, side in on_plan {
       run = marked[k].to - marked[k].from
       expect (along * run.x + up * run.y - (side.to - side.from)).length() < 1.42
@@ -237,8 +242,8 @@ test "a tread's marks lead round it as it lies on the plan, and span its board" 
     expect marks
       .sum(mark => mark.degrees)
       .is_near(180.0 * F64(marks.size - 2), 0.051 * F64(marks.size))
-    expect_span(marks.map(mark => mark.along), tread.board.length)
-    expect_span(marks.map(mark => mark.up), tread.board.width)
+    expect_span(marks.map(mark => mark.along), tread.shape.board.length)
+    expect_span(marks.map(mark => mark.up), tread.shape.board.width)
   }
 }
 

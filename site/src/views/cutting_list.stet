@@ -33,8 +33,8 @@ fn lines(stair: Stair, report: Report, treads: [Tread]) -> List<Line> {
     height: stair.steps[i].level,
     inner_end: report.readings[i].inner_end,
     headroom: report.readings[i].headroom,
-    board_length: treads[i].board.length,
-    board_width: treads[i].board.width,
+    board_length: treads[i].shape.board.length,
+    board_width: treads[i].shape.board.width,
     thickness: stair.design.timber.thickness,
   })
 }
@@ -42,8 +42,8 @@ fn lines(stair: Stair, report: Report, treads: [Tread]) -> List<Line> {
 fn string_line(blank: Blank, thickness: Int) -> Line {
   Line {
     step: blank.name.text(),
-    board_length: blank.board.length,
-    board_width: blank.board.width,
+    board_length: blank.shape.board.length,
+    board_width: blank.shape.board.width,
     thickness,
   }
 }
@@ -75,8 +75,8 @@ pub view CuttingList(stair: Stair, report: Report, treads: List<Tread>, blanks: 
     data_table.column("board_length", "Board", sortable: false),
   ]
   live table = data_table.table(@rows, row => row.step, @columns, is_paged: false)
-  live of_treads = F64(treads.sum(tread => tread.board.area())) / 1e6
-  live of_strings = F64(blanks.sum(blank => blank.board.area())) / 1e6
+  live of_treads = F64(treads.sum(tread => tread.shape.board.area())) / 1e6
+  live of_strings = F64(blanks.sum(blank => blank.shape.board.area())) / 1e6
   live square_meters = @of_treads + @of_strings
   live cubic_meters =
     (@of_treads * F64(stair.design.timber.thickness) + @of_strings * F64(@string_thickness)) / 1e3

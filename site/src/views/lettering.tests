@@ -71,13 +71,14 @@ test "every tread's letters and figures are clear of its lines, and of each othe
   strings: Strings,
 ) {
   for tread in treads_of(set_out(Design { ..samples.lifelike(seed), strings })) {
-    frame = Frame(tread.board.bounds(), Vector(400.0, 230.0), 30.0)
-    edges = tread.board.bounds().corners().map(corner => frame.place(corner))
-    (letters, figures) = arrange(tread.corners, frame, Vector(420.0, 250.0), board_lines(edges), [])
-    expect letters.size == tread.corners.size and not figures.is_empty()
+    frame = Frame(tread.shape.board.bounds(), Vector(400.0, 230.0), 30.0)
+    edges = tread.shape.board.bounds().corners().map(corner => frame.place(corner))
+    (letters, figures) =
+      arrange(tread.shape.corners, frame, Vector(420.0, 250.0), board_lines(edges), [])
+    expect letters.size == tread.shape.corners.size and not figures.is_empty()
     expect_clear(boxes(letters + figures), [
       edges,
-      tread.corners.map(corner => frame.place(corner)),
+      tread.shape.corners.map(corner => frame.place(corner)),
     ])
   }
 }
@@ -153,14 +154,14 @@ test "on any tread or string, each letter points to its own corner, and none is 
 ) {
   stair = set_out(Design { ..choices.design(), strings: choices.strings })
   for tread in treads_of(stair) {
-    expect_legible(tread.board, tread.corners, Vector(420.0, 250.0), [])
+    expect_legible(tread.shape.board, tread.shape.corners, Vector(420.0, 250.0), [])
   }
 
   for blank in string_boards.blanks(stair) {
-    height = min(300.0, 760.0 * F64(blank.board.width) / F64(blank.board.length))
+    height = min(300.0, 760.0 * F64(blank.shape.board.width) / F64(blank.shape.board.length))
     expect_legible(
-      blank.board,
-      blank.corners,
+      blank.shape.board,
+      blank.shape.corners,
       Vector(760.0, height) + 80.0,
       blank.housing_outlines(),
     )

@@ -3,7 +3,7 @@ import browser
 import icons { Icon }
 import extra/data_table
 import ../rules/checks { Flaw, Report }
-import ../rules/marks { Mark }
+import ../rules/marks { Mark, marks_of }
 import ../rules/stair { Stair }
 import ../rules/treads { Tread }
 import ./template
@@ -37,7 +37,9 @@ pub view StepSheets(stair: Stair, report: Report, treads: List<Tread>) {
       <article class="panel" id="step-{tread.number}">
         <header>
           <h3>"Step {tread.number}"</h3>
-          <p>"{tread.board.length} × {tread.board.width} × {stair.design.timber.thickness}"</p>
+          <p>
+            "{tread.shape.board.length} × {tread.shape.board.width} × {stair.design.timber.thickness}"
+          </p>
           for flaw in Flaw.all if report.names(flaw, tread.number) {
             <span class="badge danger">{warning(flaw)}</span>
           }
@@ -50,7 +52,7 @@ pub view StepSheets(stair: Stair, report: Report, treads: List<Tread>) {
           </button>
         </header>
         <TreadDrawing stair={stair} tread={tread}/>
-        <Marks marks={tread.marks()} label="Corners of step {tread.number}"/>
+        <Marks marks={marks_of(tread.shape)} label="Corners of step {tread.number}"/>
       </article>
     }
   </section>

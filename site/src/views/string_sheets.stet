@@ -7,6 +7,7 @@ import ../geometry/vector { Vector }
 import ../rules/checks { Report }
 import ../rules/clashes { Clash }
 import ../rules/design { Design }
+import ../rules/marks { marks_of }
 import ../rules/string_boards { Blank, HousingMark }
 import ./drafting { Frame }
 import ./lettering { BoardFigures, Label }
@@ -45,7 +46,7 @@ pub view StringSheets(design: Design, report: Report, blanks: List<Blank>) {
       <article class="panel whole-row" data-string={name}>
         <header>
           <h3>{name}</h3>
-          <p>"{blank.board.length} × {blank.board.width} × {@thickness}"</p>
+          <p>"{blank.shape.board.length} × {blank.shape.board.width} × {@thickness}"</p>
           if report.clash(blank.name) is some(clash) {
             <span class="badge danger">{warning(clash)}</span>
           }
@@ -71,7 +72,9 @@ pub view StringSheets(design: Design, report: Report, blanks: List<Blank>) {
           <div class="housings">
             <Housings marks={blank.housing_marks()} label="Housings of {name}"/>
           </div>
-          <div class="corners"><Marks marks={blank.marks()} label="Corners of {name}"/></div>
+          <div class="corners">
+            <Marks marks={marks_of(blank.shape)} label="Corners of {name}"/>
+          </div>
         </div>
       </article>
     }
@@ -79,10 +82,10 @@ pub view StringSheets(design: Design, report: Report, blanks: List<Blank>) {
 }
 
 view StringDrawing(blank: Blank, thickness: Int) {
-  live extent = blank.board.bounds().extent()
+  live extent = blank.shape.board.bounds().extent()
   live sheet =
     Vector(largest_board.x, min(largest_board.y, largest_board.x * @extent.y / @extent.x)) + 80.0
-  live frame = Frame(blank.board.bounds(), @sheet - 20.0, 30.0)
+  live frame = Frame(blank.shape.board.bounds(), @sheet - 20.0, 30.0)
   live housings =
     blank.housing_outlines().map(outline => outline.map(corner => @frame.place(corner)))
   live numbers = List.filled_by(
@@ -100,8 +103,8 @@ view StringDrawing(blank: Blank, thickness: Int) {
     role="img"
     aria-label="{blank.name.text()} on its board"
   >
-    <path class="board" d={@frame.shape(blank.board.bounds().corners())}/>
-    <path class="sawn" d={@frame.shape(blank.corners)}/>
+    <path class="board" d={@frame.shape(blank.shape.board.bounds().corners())}/>
+    <path class="sawn" d={@frame.shape(blank.shape.corners)}/>
     for i, corners in @housings key i { <path class="housing" d="{drafting.path(corners)} Z"/> }
     for i, line in blank.mitre_lines(thickness) key i {
       <path class="guide" d={@frame.line(line)}/>
@@ -111,8 +114,8 @@ view StringDrawing(blank: Blank, thickness: Int) {
       <text class="housed" x={middle.x} y={middle.y}>{number.words}</text>
     }
     <BoardFigures
-      board={blank.board}
-      outline={blank.corners}
+      board={blank.shape.board}
+      outline={blank.shape.corners}
       frame={@frame}
       size={@sheet}
       lines={@housings.flat_map(corners => polygon.sides(corners))}

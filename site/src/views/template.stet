@@ -8,14 +8,18 @@ import ./drafting
 const margin = 10
 
 pub fn svg(tread: Tread) -> Text {
-  on_board("Step {tread.number}", tread.board, [outline(tread.corners, "black")])
+  on_board("Step {tread.number}", tread.shape.board, [outline(tread.shape.corners, "black")])
 }
 
 // The housings are blue, and the lines where mitres begin are red.
 pub fn string_svg(blank: Blank, thickness: Int) -> Text {
   housings = blank.housing_outlines().map(corners => outline(corners, "blue"))
   mitres = blank.mitre_lines(thickness).map(line => outline(line, "red"))
-  on_board(blank.name.text(), blank.board, [outline(blank.corners, "black")] + housings + mitres)
+  on_board(
+    blank.name.text(),
+    blank.shape.board,
+    [outline(blank.shape.corners, "black")] + housings + mitres,
+  )
 }
 
 fn on_board(title: Str, board: Board, paths: [Text]) -> Text {

@@ -31,14 +31,15 @@ test "a winder's template is top side up, whichever way the stair turns" with te
 
 test "every template has its tread and its board, at full size" (choices: Choices) {
   for tread in treads.treads_of(set_out(choices.design())) {
-    (file, length, width) = (svg(tread), tread.board.length + 20, tread.board.width + 20)
+    (file, length, width) =
+      (svg(tread), tread.shape.board.length + 20, tread.shape.board.width + 20)
     expect file.contains("width=\"{length}mm\" height=\"{width}mm\"")
     expect file.contains("viewBox=\"-10 -10 {length} {width}\"") and not file.contains("transform")
-    expect drawn_in(file, "silver") == tread.board.bounds().corners()
+    expect drawn_in(file, "silver") == tread.shape.board.bounds().corners()
 
     drawn = drawn_in(file, "black")
-    expect drawn.size == tread.corners.size
-    for i, corner in drawn { expect (corner - tread.corners[i]).length() < 0.01 }
+    expect drawn.size == tread.shape.corners.size
+    for i, corner in drawn { expect (corner - tread.shape.corners[i]).length() < 0.01 }
   }
 }
 
