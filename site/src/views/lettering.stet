@@ -1,7 +1,7 @@
 // Finds clear places on a sheet for the letters of an outline's corners, and its sides' lengths.
 import ../geometry/polygon { Bounds }
 import ../geometry/vector { Segment, Vector }
-import ../rules/boards { Board }
+import ../rules/boards { Shape }
 import ../rules/marks
 import ./drafting { Caption, Dimension, Frame }
 
@@ -159,18 +159,17 @@ fn board_caption(size: Int, edge: Segment) -> Label {
 // Dimensions a board, and the outline that's on it. `lines` and `captions` are whatever else is on
 // the sheet.
 pub view BoardFigures(
-  board: Board,
-  outline: List<Vector>,
+  shape: Shape,
   frame: Frame,
   size: Vector,
   lines: List<Segment>,
   captions: List<Label>,
 ) {
-  live edges = board.bounds().corners().map(corner => frame.place(corner))
-  live length = board_caption(board.length, Segment(@edges[2], @edges[3]))
-  live width = board_caption(board.width, Segment(@edges[1], @edges[2]))
+  live edges = shape.board.bounds().corners().map(corner => frame.place(corner))
+  live length = board_caption(shape.board.length, Segment(@edges[2], @edges[3]))
+  live width = board_caption(shape.board.width, Segment(@edges[1], @edges[2]))
   live labels =
-    arrange(outline, frame, size, board_lines(@edges) + lines, captions + [@length, @width])
+    arrange(shape.corners, frame, size, board_lines(@edges) + lines, captions + [@length, @width])
 
   <Dimension from={@edges[2]} to={@edges[3]} words={@length.words} stand_off={dimension_stand_off}/>
   <Dimension from={@edges[1]} to={@edges[2]} words={@width.words} stand_off={dimension_stand_off}/>
@@ -181,7 +180,7 @@ pub view BoardFigures(
   </g>
   for i, letter in @labels.0 key i {
     at = letter.spine.at(0.5)
-    if outline.get(i) is some(corner) and leader(frame.place(corner), letter) is some(line) {
+    if shape.corners.get(i) is some(corner) and leader(frame.place(corner), letter) is some(line) {
       <path class="leader" d={drafting.path([line.from, line.to])}/>
     }
     <text class="letter" x={at.x} y={at.y}>{letter.words}</text>

@@ -7,6 +7,9 @@ import ../rules/string_boards
 import ../rules/survey
 import ../rules/treads { treads_of }
 import ./helpers { open_with, points_of }
+import ./shape_drawing { Paper }
+import ./string_drawing
+import ./tread_drawing
 
 // The box that some 13-pixel lettering fills.
 fn inked(words: Str, middle: Vector, along: Vector) -> List<Vector> {
@@ -71,10 +74,9 @@ test "every tread's letters and figures are clear of its lines, and of each othe
   strings: Strings,
 ) {
   for tread in treads_of(set_out(Design { ..samples.lifelike(seed), strings })) {
-    frame = Frame(tread.shape.board.bounds(), Vector(400.0, 230.0), 30.0)
+    Paper { size, frame } = tread_drawing.paper_for(tread.shape.board)
     edges = tread.shape.board.bounds().corners().map(corner => frame.place(corner))
-    (letters, figures) =
-      arrange(tread.shape.corners, frame, Vector(420.0, 250.0), board_lines(edges), [])
+    (letters, figures) = arrange(tread.shape.corners, frame, size, board_lines(edges), [])
     expect letters.size == tread.shape.corners.size and not figures.is_empty()
     expect_clear(boxes(letters + figures), [
       edges,
@@ -154,26 +156,21 @@ test "on any tread or string, each letter points to its own corner, and none is 
 ) {
   stair = set_out(Design { ..choices.design(), strings: choices.strings })
   for tread in treads_of(stair) {
-    expect_legible(tread.shape.board, tread.shape.corners, Vector(420.0, 250.0), [])
+    expect_legible(tread.shape, tread_drawing.paper_for(tread.shape.board), [])
   }
 
   for blank in string_boards.blanks(stair) {
-    height = min(300.0, 760.0 * F64(blank.shape.board.width) / F64(blank.shape.board.length))
-    expect_legible(
-      blank.shape.board,
-      blank.shape.corners,
-      Vector(760.0, height) + 80.0,
-      blank.housing_outlines(),
-    )
+    paper = string_drawing.paper_for(blank.shape.board)
+    expect_legible(blank.shape, paper, blank.housing_outlines())
   }
 }
 
-fn expect_legible(board: Board, outline: [Vector], size: Vector, housings: [List<Vector>]) {
-  frame = Frame(board.bounds(), size - 20.0, 30.0)
-  corners = outline.map(corner => frame.place(corner))
-  lines = board_lines(board.bounds().corners().map(corner => frame.place(corner)))
+fn expect_legible(shape: Shape, paper: Paper, housings: [List<Vector>]) {
+  Paper { size, frame } = paper
+  corners = shape.corners.map(corner => frame.place(corner))
+  lines = board_lines(shape.board.bounds().corners().map(corner => frame.place(corner)))
     + housings.flat_map(slot => survey.sides(slot.map(corner => frame.place(corner))))
-  (letters, _) = arrange(outline, frame, size, lines, [])
+  (letters, _) = arrange(shape.corners, frame, size, lines, [])
   expect letters.map(letter => letter.words) == List.filled_by(corners.size, marks.letter)
 
   leaders = List.filled_by(corners.size, i => leader(corners[i], letters[i])).filter_map(it => it)

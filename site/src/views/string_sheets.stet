@@ -3,20 +3,15 @@ import browser
 import icons { Icon }
 import extra/data_table
 import ../geometry/polygon
-import ../geometry/vector { Vector }
 import ../rules/checks { Report }
 import ../rules/clashes { Clash }
 import ../rules/design { Design }
 import ../rules/marks { marks_of }
 import ../rules/string_boards { Blank, HousingMark }
-import ./drafting { Frame }
-import ./lettering { BoardFigures, Label }
 import ./step_sheets { Marks }
+import ./string_drawing { StringDrawing }
 import ./template
 import ./wording
-
-// The most room that a board has on its sheet.
-const largest_board = Vector(760.0, 300.0)
 
 table warning(clash: Clash) -> Str {
   :wall        => "in the wall"
@@ -79,49 +74,6 @@ pub view StringSheets(design: Design, report: Report, blanks: List<Blank>) {
       </article>
     }
   </section>
-}
-
-view StringDrawing(blank: Blank, thickness: Int) {
-  live extent = blank.shape.board.bounds().extent()
-  live sheet =
-    Vector(largest_board.x, min(largest_board.y, largest_board.x * @extent.y / @extent.x)) + 80.0
-  live frame = Frame(blank.shape.board.bounds(), @sheet - 20.0, 30.0)
-  live housings =
-    blank.housing_outlines().map(outline => outline.map(corner => @frame.place(corner)))
-  live numbers = List.filled_by(
-    @housings.size,
-    i => Label(
-      "{blank.string.housings[i].step}",
-      polygon.bounds(@housings[i]).middle(),
-      Vector(1.0, 0.0),
-    ),
-  )
-
-  <svg
-    class="drawing"
-    viewBox="0 0 {@sheet.x} {@sheet.y}"
-    role="img"
-    aria-label="{blank.name.text()} on its board"
-  >
-    <path class="board" d={@frame.shape(blank.shape.board.bounds().corners())}/>
-    <path class="sawn" d={@frame.shape(blank.shape.corners)}/>
-    for i, corners in @housings key i { <path class="housing" d="{drafting.path(corners)} Z"/> }
-    for i, line in blank.mitre_lines(thickness) key i {
-      <path class="guide" d={@frame.line(line)}/>
-    }
-    for i, number in @numbers key i {
-      middle = number.spine.at(0.5)
-      <text class="housed" x={middle.x} y={middle.y}>{number.words}</text>
-    }
-    <BoardFigures
-      board={blank.shape.board}
-      outline={blank.shape.corners}
-      frame={@frame}
-      size={@sheet}
-      lines={@housings.flat_map(corners => polygon.sides(corners))}
-      captions={@numbers}
-    />
-  </svg>
 }
 
 view Housings(marks: List<HousingMark>, label: Str) {
