@@ -1,27 +1,19 @@
 // A sheet for each string, with all that's needed to mark it out.
-import browser
-import icons { Icon }
 import extra/data_table
 import ../geometry/polygon
 import ../rules/checks { Report }
 import ../rules/clashes { Clash }
 import ../rules/design { Design }
-import ../rules/marks { marks_of }
 import ../rules/string_boards { Blank, HousingMark }
-import ./step_sheets { Marks }
+import ./sheet_parts { Corners, SheetHeader }
 import ./string_drawing { StringDrawing }
-import ./template
+import ./template { Template }
 import ./wording
 
-table warning(clash: Clash) -> Str {
-  :wall        => "in the wall"
-  :upper_floor => "strikes the upper floor"
-}
-
-fn slug(blank: Blank) -> Text { "{blank.name.side.name}-{blank.name.flight}" }
-
-fn download(blank: Blank, thickness: Int) {
-  Files.download(File([template.string_svg(blank, thickness)], "string-{slug(blank)}.svg"))
+table warnings(clash: Clash?) -> List<Text> {
+  some(:wall)        => ["in the wall"]
+  some(:upper_floor) => ["strikes the upper floor"]
+  none               => []
 }
 
 pub view StringSheets(design: Design, report: Report, blanks: List<Blank>) {
@@ -39,20 +31,12 @@ pub view StringSheets(design: Design, report: Report, blanks: List<Blank>) {
     for blank in blanks {
       (name, face) = (blank.name.text(), blank.string.face)
       <article class="panel whole-row" data-string={name}>
-        <header>
-          <h3>{name}</h3>
-          <p>"{blank.shape.board.length} × {blank.shape.board.width} × {@thickness}"</p>
-          if report.clash(blank.name) is some(clash) {
-            <span class="badge danger">{warning(clash)}</span>
-          }
-          <button
-            class="ghost small end"
-            aria-label="Full-size template of {name}"
-            on.click={download(blank, @thickness)}
-          >
-            <Icon name={icons.download}/>"Template"
-          </button>
-        </header>
+        <SheetHeader
+          name={name}
+          template={Template.of_string(blank, @thickness)}
+          thickness={@thickness}
+          warnings={warnings(report.clash(blank.name))}
+        />
         <div class="long"><StringDrawing blank={blank} thickness={@thickness}/></div>
         <p class="note">
           "Its face is {polygon.round(face.length)} long on the plan. "
@@ -67,9 +51,7 @@ pub view StringSheets(design: Design, report: Report, blanks: List<Blank>) {
           <div class="housings">
             <Housings marks={blank.housing_marks()} label="Housings of {name}"/>
           </div>
-          <div class="corners">
-            <Marks marks={marks_of(blank.shape)} label="Corners of {name}"/>
-          </div>
+          <div class="corners"><Corners name={name} shape={blank.shape}/></div>
         </div>
       </article>
     }

@@ -1,33 +1,47 @@
 // A tread's or a string's outline at full size, as an SVG file for a plotter or a router.
 import ../geometry/vector { Vector }
-import ../rules/boards { Board }
+import ../rules/boards { Shape }
 import ../rules/string_boards { Blank }
 import ../rules/treads { Tread }
 import ./drafting
 
 const margin = 10
 
-pub fn svg(tread: Tread) -> Text {
-  on_board("Step {tread.number}", tread.shape.board, [outline(tread.shape.corners, "black")])
+pub data Template {
+  title: Text,
+  file_name: Text,
+  shape: Shape,
+  housings: List<List<Vector>> = [],
+  mitre_lines: List<List<Vector>> = [],
 }
 
-// The housings are blue, and the lines where mitres begin are red.
-pub fn string_svg(blank: Blank, thickness: Int) -> Text {
-  housings = blank.housing_outlines().map(corners => outline(corners, "blue"))
-  mitres = blank.mitre_lines(thickness).map(line => outline(line, "red"))
-  on_board(
-    blank.name.text(),
-    blank.shape.board,
-    [outline(blank.shape.corners, "black")] + housings + mitres,
-  )
+pub fn Template.of_tread(tread: Tread) -> Template {
+  Template {
+    title: "Step {tread.number}",
+    file_name: "step-{tread.number}.svg",
+    shape: tread.shape,
+  }
 }
 
-fn on_board(title: Str, board: Board, paths: [Text]) -> Text {
+pub fn Template.of_string(blank: Blank, thickness: Int) -> Template {
+  Template {
+    title: blank.name.text(),
+    file_name: "string-{blank.name.side.name}-{blank.name.flight}.svg",
+    shape: blank.shape,
+    housings: blank.housing_outlines(),
+    mitre_lines: blank.mitre_lines(thickness),
+  }
+}
+
+pub fn Template.svg(self) -> Text {
+  board = @shape.board
   (length, width) = (board.length + 2 * margin, board.width + 2 * margin)
+  paths = [outline(board.bounds().corners(), "silver"), outline(@shape.corners, "black")]
+    + @housings.map(corners => outline(corners, "blue"))
+    + @mitre_lines.map(line => outline(line, "red"))
   """
     <svg xmlns="http://www.w3.org/2000/svg" width="{length}mm" height="{width}mm" viewBox="-{margin} -{margin} {length} {width}">
-      <title>{title}</title>
-      {outline(board.bounds().corners(), "silver")}
+      <title>{@title}</title>
       {paths.join("\n  ")}
     </svg>
     """

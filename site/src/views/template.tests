@@ -32,7 +32,7 @@ test "a winder's template is top side up, whichever way the stair turns" with te
 test "every template has its tread and its board, at full size" (choices: Choices) {
   for tread in treads.treads_of(set_out(choices.design())) {
     (file, length, width) =
-      (svg(tread), tread.shape.board.length + 20, tread.shape.board.width + 20)
+      (Template.of_tread(tread).svg(), tread.shape.board.length + 20, tread.shape.board.width + 20)
     expect file.contains("width=\"{length}mm\" height=\"{width}mm\"")
     expect file.contains("viewBox=\"-10 -10 {length} {width}\"") and not file.contains("transform")
     expect drawn_in(file, "silver") == tread.shape.board.bounds().corners()
@@ -48,7 +48,8 @@ test "a template can be laid on its step in the plan, without turning it over" (
   design.timber.nosing = 0
   stair = set_out(design)
   for i, tread in treads.treads_of(stair) {
-    (on_plan, drawn) = (polygon.tidy(stair.steps[i].outline), drawn_in(svg(tread), "black"))
+    (on_plan, drawn) =
+      (polygon.tidy(stair.steps[i].outline), drawn_in(Template.of_tread(tread).svg(), "black"))
     expect drawn.size == on_plan.size
 
     // Each is seen from its first corner, looking toward the same far one.
