@@ -4,6 +4,7 @@ import csv
 import fields
 import icons { Icon }
 import extra/data_table
+import ../rules/boards { Board }
 import ../rules/checks { Flaw, Report }
 import ../rules/design { Timber }
 import ../rules/stair { Stair }
@@ -11,48 +12,85 @@ import ../rules/string_boards { Blank }
 import ../rules/treads { Tread }
 import ../workshop { change }
 
-// A string has its name in place of a step's number, and none of a step's figures.
-data Line {
+// One board to order, and what it's for.
+data Row { part: Part, length: Int, width: Int, thickness: Int }
+
+type Part = step(StepFigures) | string(name: Text, has_clash: Bool)
+
+// A step with no headroom figure has only the opening overhead.
+data StepFigures { number: Int, rise: Int, height: Int, inner_end: Int, headroom: Int? }
+
+pub Row is fields.Fields
+pub Part is fields.Fields
+pub StepFigures is fields.Fields
+
+fn step_row(stair: Stair, report: Report, tread: Tread) -> Row {
+  (step, reading) = (stair.steps[tread.number - 1], report.readings[tread.number - 1])
+  figures = StepFigures {
+    number: step.number,
+    rise: step.rise,
+    height: step.level,
+    inner_end: reading.inner_end,
+    headroom: reading.headroom,
+  }
+
+  Row(:step(figures), tread.shape.board, stair.design.timber.thickness)
+}
+
+fn string_row(stair: Stair, report: Report, blank: Blank) -> Row {
+  has_clash = report.clash(blank.name) is not none
+  Row(:string(blank.name.text(), has_clash), blank.shape.board, stair.design.strings.thickness)
+}
+
+fn Row.new(part: Part, board: Board, thickness: Int) -> Row {
+  Row { part, length: board.length, width: board.width, thickness }
+}
+
+fn Row.name(self) -> Text {
+  match @part {
+    :step(figures) => "{figures.number}"
+    :string(name, _) => name
+  }
+}
+
+// A spreadsheet has the same columns on every line, so a string leaves a step's figures blank.
+data CsvLine {
   step: Text,
-  rise: Int? = none,
-  height: Int? = none,
-  inner_end: Int? = none,
-  headroom: Int? = none,
+  rise: Int?,
+  height: Int?,
+  inner_end: Int?,
+  headroom: Int?,
   board_length: Int,
   board_width: Int,
   thickness: Int,
 }
 
-pub Line is fields.Fields
-Line is csv.Csv
+CsvLine is csv.Csv
 
-fn lines(stair: Stair, report: Report, treads: [Tread]) -> List<Line> {
-  List.filled_by(treads.size, i => Line {
-    step: "{stair.steps[i].number}",
-    rise: stair.steps[i].rise,
-    height: stair.steps[i].level,
-    inner_end: report.readings[i].inner_end,
-    headroom: report.readings[i].headroom,
-    board_length: treads[i].shape.board.length,
-    board_width: treads[i].shape.board.width,
-    thickness: stair.design.timber.thickness,
-  })
-}
-
-fn string_line(blank: Blank, thickness: Int) -> Line {
-  Line {
-    step: blank.name.text(),
-    board_length: blank.shape.board.length,
-    board_width: blank.shape.board.width,
-    thickness,
+fn Row.csv_line(self) -> CsvLine {
+  figures = if @part is :step(it) { some(it) } else { none }
+  CsvLine {
+    step: @name(),
+    rise: figures?.rise,
+    height: figures?.height,
+    inner_end: figures?.inner_end,
+    headroom: figures?.headroom,
+    board_length: @length,
+    board_width: @width,
+    thickness: @thickness,
   }
 }
 
-fn download(rows: [Line]) {
+fn download(rows: [Row]) {
   var writer = csv.Writer.for_people(',')
-  writer.write_header<Line>()
-  for row in rows { writer.write_record(row) }
+  writer.write_header<CsvLine>()
+  for row in rows { writer.write_record(row.csv_line()) }
   Files.download(File([writer.take_text()], "cutting-list.csv"))
+}
+
+// The cells below draw each column, so none is a field of the rows.
+fn column(field: Str, label: Str) -> data_table.Column {
+  data_table.column(field, label, sortable: false, numeric: true, has_data: false)
 }
 
 table flaw_in(field: Str) -> Flaw? {
@@ -64,17 +102,17 @@ table flaw_in(field: Str) -> Flaw? {
 
 pub view CuttingList(stair: Stair, report: Report, treads: List<Tread>, blanks: List<Blank>) {
   live string_thickness = stair.design.strings.thickness
-  live rows =
-    lines(stair, report, treads) + blanks.map(blank => string_line(blank, @string_thickness))
+  live rows = treads.map(tread => step_row(stair, report, tread))
+    + blanks.map(blank => string_row(stair, report, blank))
   live columns = [
-    data_table.column("step", "Step", sortable: false, numeric: true),
-    data_table.column("rise", "Rise", sortable: false),
-    data_table.column("height", "Height", sortable: false),
-    data_table.column("inner_end", "Inner end", sortable: false),
-    data_table.column("headroom", "Headroom", sortable: false),
-    data_table.column("board_length", "Board", sortable: false),
+    column("step", "Step"),
+    column("rise", "Rise"),
+    column("height", "Height"),
+    column("inner_end", "Inner end"),
+    column("headroom", "Headroom"),
+    column("board", "Board"),
   ]
-  live table = data_table.table(@rows, row => row.step, @columns, is_paged: false)
+  live table = data_table.table(@rows, row => row.name(), @columns, is_paged: false)
   live of_treads = F64(treads.sum(tread => tread.shape.board.area())) / 1e6
   live of_strings = F64(blanks.sum(blank => blank.shape.board.area())) / 1e6
   live square_meters = @of_treads + @of_strings
@@ -94,10 +132,17 @@ pub view CuttingList(stair: Stair, report: Report, treads: List<Tread>, blanks: 
     <TimberFields timber={stair.design.timber}/>
     <data_table.Table table={@table} label="Cutting list" cards={false} class="compact">
       view cell(row, field) {
-        if blanks.first_where(blank => blank.name.text() == row.step) is some(blank) {
-          <StringCell row={row} field={field} is_named={report.clash(blank.name) is not none}/>
-        } else {
-          <StepCell row={row} field={field} report={report}/>
+        size = "{row.length} × {row.width}"
+        match row.part {
+          :step(figures) => <StepCell field={field} figures={figures} board={size} report={report}/>
+
+          // The thickness above the list is the treads', so a string gives its own.
+          :string(name, has_clash) => <StringCell
+            field={field}
+            name={name}
+            board="{size} × {row.thickness}"
+            has_clash={has_clash}
+          />
         }
       }
     </data_table.Table>
@@ -107,28 +152,23 @@ pub view CuttingList(stair: Stair, report: Report, treads: List<Tread>, blanks: 
   </section>
 }
 
-view StepCell(row: Line, field: Str, report: Report) {
-  live is_faulty = flaw_in(field) is some(flaw)
-    and row.step.to_int() is some(number)
-    and report.names(flaw, number)
-
-  <span class.fault={@is_faulty}>
+view StepCell(field: Str, figures: StepFigures, board: Str, report: Report) {
+  <span class.fault={flaw_in(field) is some(flaw) and report.names(flaw, figures.number)}>
     match field {
-      "step" => "{row.step}"
-      "rise" => if row.rise is some(rise) { "{rise}" }
-      "height" => if row.height is some(height) { "{height}" }
-      "inner_end" => if row.inner_end is some(depth) { "{depth}" }
-      "headroom" => if row.headroom is some(height) { "{height}" } else { "open" }
-      else => "{row.board_length} × {row.board_width}"
+      "step" => "{figures.number}"
+      "rise" => "{figures.rise}"
+      "height" => "{figures.height}"
+      "inner_end" => "{figures.inner_end}"
+      "headroom" => if figures.headroom is some(height) { "{height}" } else { "open" }
+      else => "{board}"
     }
   </span>
 }
 
-// The thickness above the list is the treads', so a string gives its own.
-view StringCell(row: Line, field: Str, is_named: Bool) {
-  <span class="of-string" class.fault={is_named and field == "step"}>
-    if field == "step" { "{row.step}" }
-    if field == "board_length" { "{row.board_length} × {row.board_width} × {row.thickness}" }
+view StringCell(field: Str, name: Str, board: Str, has_clash: Bool) {
+  <span class="of-string" class.fault={has_clash and field == "step"}>
+    if field == "step" { "{name}" }
+    if field == "board" { "{board}" }
   </span>
 }
 
