@@ -45,7 +45,12 @@ fn strikes_upper_floor(design: Design, string: String) -> Bool {
   )
 }
 
-// The well is the gap between the flights of a half turn.
+// The well is the gap between the flights of a half turn, and both inner strings stand in it. No
+// other stair has one.
+pub fn well_for_strings(design: Design) -> Int {
+  if design.route.is_half_turn() { 2 * design.string_room() } else { 0 }
+}
+
 pub fn is_well_too_narrow(design: Design) -> Bool {
   spec turns = design.route.turns
   claim result
@@ -54,5 +59,5 @@ pub fn is_well_too_narrow(design: Design) -> Bool {
       and turns[0] == turns[1]
       and design.route.flights[1] < 2 * design.strings.thickness)
 
-  design.route.is_half_turn() and design.route.flights[1] < 2 * design.string_room()
+  design.route.flights.get(1) is some(well) and well < well_for_strings(design)
 }

@@ -11,7 +11,7 @@ pub type FloorThickness = Int where 20 <= it <= 800
 pub type Span = Int where 500 <= it <= 10_000
 pub type Distance = Int where 0 <= it <= 10_000
 pub type Width = Int where 550 <= it <= 1500
-pub type RiseCount = Int where 3 <= it <= 30
+pub type RiseCount = Int where fewest_rises <= it <= most_rises
 pub type Inset = Int where 200 <= it <= 500
 pub type Spread = Int where 0 <= it <= widest_spread
 pub type Nosing = Int where 0 <= it <= 60
@@ -22,6 +22,8 @@ pub type HousingDepth = Int where 10 <= it <= 25
 pub type Margin = Int where 20 <= it <= 100
 pub type BelowFloor = Int where 0 <= it <= 300
 
+pub const fewest_rises = 3
+pub const most_rises = 30
 pub const widest_spread = 6
 
 pub data Design {

@@ -2,8 +2,9 @@
 // been through the same checks as one that's dragged into place.
 import ../geometry/polygon { Bounds }
 import ./checks { Report }
+import ./clashes
 import ./course { Course, Flight }
-import ./design { Design, RiseCount }
+import ./design { Design, RiseCount, fewest_rises, most_rises }
 import ./route { Hand, Route }
 import ./stair { Stair, set_out }
 
@@ -11,6 +12,9 @@ pub data Proposal { stair: Stair, report: Report }
 
 const easy_pace = 630
 const gentlest_rise = 170
+
+// Flights with room for about two steps, and for about one, for a turn to fan into.
+const short_flights = [600, 250]
 
 const shapes: List<List<Hand>> = [
   [],
@@ -59,7 +63,7 @@ fn candidates(design: Design, turns: [Hand]) -> List<Design> {
 // long one, which gives a tight turn deeper inner ends, down to the shortest that's allowed.
 fn slopes(design: Design) -> List<(RiseCount, Int)> {
   (height, limits) = (design.house.floor_height, design.limits)
-  fewest = height.ceil_div(max(1, limits.rise)).clamp(3, 30)
+  fewest = height.ceil_div(max(1, limits.rise)).clamp(fewest_rises, most_rises)
   var found = List<(RiseCount, Int)>()
   for count in fewest..=max(fewest, height / gentlest_rise) {
     easiest = max(limits.going, easy_pace - 2 * height / count)
@@ -97,15 +101,18 @@ fn gaps_at_opening(design: Design) -> List<Int> {
   if may_pass_under { [design.string_room(), 0] } else { [design.string_room()] }
 }
 
-// A flight may be short, or long enough to put the turn below it against the opening's edge or the
-// wall, with its string.
+// Lengths to try for a flight that's above a turn. The likeliest put that turn against the
+// opening's edge or the wall. The rest only sample the way from there down to nothing, since the
+// room may want the turn higher up the stair. No rule picks them, and each one more slows the
+// search. If two stairs rank the same, the earlier is offered.
 fn stretches(design: Design, index: Int) -> List<Route> {
-  (flight, width) = (Course(design).flights[index], design.width + design.string_room())
-  to_edges = gaps_at_opening(design)
-    .map(gap => length_to(design.house.opening(), flight, design.width + gap))
-  to_wall = length_to(design.house.room(), flight, width)
+  (flight, opening) = (Course(design).flights[index], design.house.opening())
+  with_string = design.width + design.string_room()
+  to_edges = gaps_at_opening(design).map(gap => length_to(opening, flight, design.width + gap))
+  to_wall = length_to(design.house.room(), flight, with_string)
+  part_way = length_to(opening, flight, with_string) * 2 / 3
   var routes = List<Route>()
-  for length in Set.of(to_edges + [to_wall, to_edges[0] * 2 / 3, 600, 250, 0]) {
+  for length in Set.of(to_edges + [to_wall, part_way] + short_flights + [0]) {
     if length > to_wall { continue }
     routes.push(design.route.with_flight(index, max(length, shortest_with_strings(design, index))))
   }
@@ -113,10 +120,11 @@ fn stretches(design: Design, index: Int) -> List<Route> {
   routes
 }
 
-// The inner string below the top turn has to stand in the opening, and a well has to take two.
+// The inner string below the top turn has to stand in the opening. Any lower flight that's
+// stretched is between two turns, and so may be a well.
 fn shortest_with_strings(design: Design, index: Int) -> Int {
-  if index == design.route.turns.size { return design.string_room() }
-  if design.route.is_half_turn() { 2 * design.string_room() } else { 0 }
+  is_top_flight = index == design.route.turns.size
+  if is_top_flight { design.string_room() } else { clashes.well_for_strings(design) }
 }
 
 fn length_to(box: Bounds, flight: Flight, width: Int) -> Int {

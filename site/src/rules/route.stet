@@ -14,7 +14,8 @@ pub const longest_flight = 10_000
 // With a third turn, a stair could pass over itself.
 pub const most_turns = 2
 
-// Two turns have at least this between them, which in a half turn is the well for the strings.
+// Two turns have at least this between them, with strings or without. In a half turn that's the
+// well, and thick strings need a wider one, which clashes.stet checks.
 const narrowest_well = 100
 
 const shortest_straight_stair = 300
