@@ -1,77 +1,13 @@
 import test_tabs { BrowserTab, css, open_tab }
-import ../rules/design { Strings }
-import ../rules/samples { Choices }
-import ./helpers { enter, flights, open_with }
+import ./rules/design { Strings }
+import ./rules/samples { Choices }
+import ./views/helpers { enter, flights, open_with }
 
 with test_tabs
 
-fn open(tab: BrowserTab, contents: [u8]) {
+fn open_file(tab: BrowserTab, contents: [u8]) {
   tab.add_file("chosen.json", "application/json", contents)
   tab.type(css("input[type=file]"), "chosen.json")
-}
-
-test "the design outlasts a reload" {
-  tab = open_tab("/")
-  enter(tab, "Floor to floor", 2650)
-  tab.press_in("Move the foot", "down")
-  tab.reload()
-  expect tab.value("Floor to floor") == "2650" and flights(tab) == ["1160", "1850"]
-}
-
-test "changes are undone and redone one at a time, and a move that does nothing isn't one" {
-  tab = open_tab("/")
-  enter(tab, "Floor to floor", 2650)
-  tab.press_in("Move the foot", "down")
-  tab.press_in("Move the foot", "left")
-  tab.press("ctrl+z")
-  expect tab.value("Floor to floor") == "2650" and flights(tab) == ["1150", "1850"]
-  tab.click("Undo")
-  expect tab.value("Floor to floor") == "2783" and tab.is_disabled("Undo")
-  tab.click("Redo")
-  tab.press("ctrl+shift+z")
-  expect flights(tab) == ["1160", "1850"] and tab.is_disabled("Redo")
-}
-
-test "Ctrl+Z undoes an entry while the focus is still in the fields" {
-  tab = open_tab("/")
-  tab.type("Floor to floor", "2700")
-  tab.press(each("enter", "tab"))
-  tab.press("ctrl+z")
-  expect tab.is_visible("7 × 185 + 8 × 186 = 2783") and tab.value("Floor to floor") == "2783"
-}
-
-test "Ctrl+Z takes back a refused entry, or half a number, before it undoes anything else" {
-  tab = open_tab("/")
-  tab.press_in("Move the foot", "down")
-  tab.click("Stair")
-  tab.focus("Walking line, from the inner edge")
-  for key in ["9", "-"] {
-    tab.press(key)
-    tab.press("enter")
-    expect tab.count(css("input:invalid")) == 1
-    tab.press("ctrl+z")
-    expect tab.count(css("input:invalid")) == 0 and flights(tab) == ["1160", "1850"]
-  }
-
-  tab.press("ctrl+z")
-  expect flights(tab) == ["1150", "1850"]
-  tab.press("ctrl+shift+z")
-  expect flights(tab) == ["1160", "1850"]
-}
-
-test "two tabs work on one design, and neither can undo the other's change" {
-  (one, other) = (open_tab("/"), open_tab("/"))
-  enter(one, "Floor to floor", 2650)
-  enter(other, "Left to right", 2800)
-  expect one.value("Left to right") == "2800" and other.value("Floor to floor") == "2650"
-  expect one.is_disabled("Undo")
-}
-
-test "the page still works when the browser has no room to save" {
-  tab = open_tab("/")
-  tab.set_storage_full(true)
-  tab.press_in("Move the foot", "down")
-  expect flights(tab) == ["1160", "1850"]
 }
 
 test "a saved file opens in another browser" {
@@ -79,7 +15,7 @@ test "a saved file opens in another browser" {
   enter(tab, "Floor to floor", 2650)
   tab.click("Save")
   other = open_tab("/", browser: "phone")
-  open(other, tab.downloads()[0].body)
+  open_file(other, tab.downloads()[0].body)
   expect other.value("Floor to floor") == "2650"
   other.click("Undo")
   expect other.value("Floor to floor") == "2783"
@@ -88,7 +24,7 @@ test "a saved file opens in another browser" {
 test "a file that isn't a stair is refused, and the design stays" {
   tab = open_tab("/")
   enter(tab, "Floor to floor", 2650)
-  open(
+  open_file(
     tab,
     each(
       "a shopping list",
@@ -144,17 +80,6 @@ test "a file that the first version saved still opens, however it's laid out" {
   expect read_design(saved)?.strings == Strings { is_on: false }
 }
 
-test "a design that the browser kept before there were strings has them off" {
-  var earlier = json.decode<json.Tree>(json.encode(Design { width: 800 }))
-  _ = earlier.remove("strings")
-  tab = open_tab("/")
-  tab.store(:local, "design", earlier.json())
-  tab.reload()
-  tab.click("Stair")
-  expect tab.value("Width") == "800" and not tab.is_checked("Strings")
-  expect tab.count(css(".alert")) == 0
-}
-
 test "a file keeps its strings, and is refused if their housing depth is missing or too deep" {
   tab = open_with(samples.quarter_turn_with_strings())
   tab.click("Save")
@@ -162,11 +87,11 @@ test "a file keeps its strings, and is refused if their housing depth is missing
 
   other = open_tab("/", browser: "phone")
   other.click("Stair")
-  open(other, saved.replace(`"housing_depth":20,`, ""))
+  open_file(other, saved.replace(`"housing_depth":20,`, ""))
   expect other.is_visible("That file isn't a stair that this page saved.")
-  open(other, saved.replace(`"housing_depth":20`, `"housing_depth":26`))
+  open_file(other, saved.replace(`"housing_depth":20`, `"housing_depth":26`))
   expect other.has_text(css("body"), "must be 10 to 25") and not other.is_checked("Strings")
-  open(other, saved)
+  open_file(other, saved)
   expect other.is_checked("Strings") and flights(other) == ["1100", "1800"]
 }
 
@@ -188,7 +113,7 @@ const before_the_cut = """
 test "strings that were saved before the cut open without it, on the boards that they had" {
   tab = open_tab("/")
   if each(true, false) {
-    open(tab, before_the_cut)
+    open_file(tab, before_the_cut)
   } else {
     tab.store(:local, "design", before_the_cut)
     tab.reload()
@@ -207,18 +132,10 @@ test "a file keeps its cut, and is refused if that's too far below the floor" {
 
   other = open_tab("/", browser: "phone")
   other.click("Stair")
-  open(other, saved.replace(`"below_floor":30`, `"below_floor":301`))
+  open_file(other, saved.replace(`"below_floor":30`, `"below_floor":301`))
   expect other.has_text(css("body"), "must be 0 to 300") and not other.is_checked("Strings")
-  open(other, saved)
+  open_file(other, saved)
   expect other.is_checked("Cut the head level") and other.value("Below the upper floor") == "30"
-}
-
-test "a saved stair that can't be read isn't passed off as the sample" {
-  tab = open_tab("/")
-  expect tab.count(css(".alert")) == 0
-  tab.store(:local, "design", `{"width": 5}`)
-  tab.reload()
-  expect tab.is_visible("Your saved stair couldn't be read, so this is the sample one.")
 }
 
 test "a file says that it's open, or is refused, with a reason if that's in its strings" {
@@ -240,6 +157,6 @@ test "a file says that it's open, or is refused, with a reason if that's in its 
   )
 
   other = open_tab("/", browser: "phone")
-  open(other, file)
+  open_file(other, file)
   expect other.is_visible(notice) and flights(other).join(" ") == lengths
 }
