@@ -45,7 +45,9 @@ pub view Masthead() {
       >
         <Icon name={icons.folder_open}/>"Open"
       </uploads.FileButton>
-      <button class="ghost" on.click={design_file.save()}><Icon name={icons.download}/>"Save"</button>
+      <button class="ghost" on.click={design_file.save()}>
+        <Icon name={icons.download}/>"Save"
+      </button>
       <button class="ghost wide-only" on.click={Window.print()}>
         <Icon name={icons.printer}/>"Print"
       </button>

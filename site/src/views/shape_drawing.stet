@@ -4,7 +4,8 @@ import ../rules/boards { Board, Shape }
 import ./drafting { Frame }
 import ./lettering { BoardFigures, Label }
 
-// What's left all round a board for its lettering, and below it and to its right for its dimensions.
+// What's left all round a board for its lettering, and below it and to its right for its
+// dimensions.
 const border = 30.0
 const dimension_room = 20.0
 

@@ -28,7 +28,11 @@ pub view TreadDrawing(stair: Stair, tread: Tread) {
     lines={[@back, Segment(@walk[0], @walk[6]), Segment(@walk[6], @walk[12])]}
     captions={[Label.beside(wording.going(stair), @mid_walk)]}
   >
-    <path class="tread" class.tapered={@step.is_tapered()} d={@paper.frame.shape(tread.shape.corners)}/>
+    <path
+      class="tread"
+      class.tapered={@step.is_tapered()}
+      d={@paper.frame.shape(tread.shape.corners)}
+    />
     <path class="guide" d={drafting.path([@back.from, @back.to])}/>
     <path class="front" d={drafting.path([on_paper(@step.front.from), on_paper(@step.front.to)])}/>
     <path class="walking-line" d={drafting.path(@walk)}/>
