@@ -11,6 +11,7 @@ import ../rules/stair { Stair }
 import ../rules/string_boards { Blank }
 import ../rules/treads { Tread }
 import ../workshop { change }
+import ./number_field { NumberField }
 
 // One board to order, and what it's for.
 data Row { part: Part, length: Int, width: Int, thickness: Int }
@@ -174,26 +175,20 @@ view StringCell(field: Str, name: Str, board: Str, has_clash: Bool) {
 
 view TimberFields(timber: Timber) {
   <div class="timber">
-    <label>
-      "Thickness"
-      <input
-        type="number"
-        min="15"
-        max="100"
-        value={timber.thickness}
-        on.change={change(it => it.timber.thickness = value)}
-      />
-    </label>
-    <label>
-      "Nosing"
-      <input
-        type="number"
-        min="0"
-        max="60"
-        value={timber.nosing}
-        on.change={change(it => it.timber.nosing = value)}
-      />
-    </label>
+    <NumberField
+      label="Thickness"
+      min="15"
+      max="100"
+      value={timber.thickness}
+      on.change={change(it => it.timber.thickness = value)}
+    />
+    <NumberField
+      label="Nosing"
+      min="0"
+      max="60"
+      value={timber.nosing}
+      on.change={change(it => it.timber.nosing = value)}
+    />
     <label>
       <input
         type="checkbox"

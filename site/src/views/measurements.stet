@@ -1,5 +1,4 @@
-// The fields in which the builder gives his measurements, his stair and his limits. Each repeats
-// its type's range as `min` and `max`, so that the browser can say why an entry was refused.
+// The fields in which the builder gives his measurements, his stair and his limits.
 import icons { Icon }
 import widgets/tabs
 import ../geometry/polygon
@@ -7,6 +6,7 @@ import ../rules/design { Design, House, Limits, Strings, widest_spread }
 import ../rules/route { Edge, Hand, Route, most_turns }
 import ../rules/strings { cut_level }
 import ../workshop { change }
+import ./number_field { NumberField }
 import ./wording
 
 table Topic | title: Str {
@@ -46,131 +46,98 @@ pub view Measurements(design: Design) {
 view HouseFields(house: House) {
   <fieldset>
     <legend>"Heights"</legend>
-    <label>
-      "Floor to floor"
-      <input
-        type="number"
-        min="1000"
-        max="5000"
-        value={house.floor_height}
-        on.change={change(it => it.house.floor_height = value)}
-      />
-    </label>
-    <label>
-      "Upper floor's thickness"
-      <input
-        type="number"
-        min="20"
-        max="800"
-        value={house.floor_thickness}
-        on.change={change(it => it.house.floor_thickness = value)}
-      />
-    </label>
+    <NumberField
+      label="Floor to floor"
+      min="1000"
+      max="5000"
+      value={house.floor_height}
+      on.change={change(it => it.house.floor_height = value)}
+    />
+    <NumberField
+      label="Upper floor's thickness"
+      min="20"
+      max="800"
+      value={house.floor_thickness}
+      on.change={change(it => it.house.floor_thickness = value)}
+    />
     <p class="note">"That puts the ceiling at {house.ceiling()}."</p>
   </fieldset>
   <fieldset>
     <legend>"The opening in the ceiling"</legend>
-    <label>
-      "Left to right"
-      <input
-        type="number"
-        min="500"
-        max="10000"
-        value={house.opening_x}
-        on.change={change(it => it.house.opening_x = value)}
-      />
-    </label>
-    <label>
-      "Top to bottom"
-      <input
-        type="number"
-        min="500"
-        max="10000"
-        value={house.opening_y}
-        on.change={change(it => it.house.opening_y = value)}
-      />
-    </label>
-    <label>
-      "From the left wall"
-      <input
-        type="number"
-        min="0"
-        max="10000"
-        value={house.opening_left}
-        on.change={change(it => it.house.opening_left = value)}
-      />
-    </label>
-    <label>
-      "From the top wall"
-      <input
-        type="number"
-        min="0"
-        max="10000"
-        value={house.opening_top}
-        on.change={change(it => it.house.opening_top = value)}
-      />
-    </label>
+    <NumberField
+      label="Left to right"
+      min="500"
+      max="10000"
+      value={house.opening_x}
+      on.change={change(it => it.house.opening_x = value)}
+    />
+    <NumberField
+      label="Top to bottom"
+      min="500"
+      max="10000"
+      value={house.opening_y}
+      on.change={change(it => it.house.opening_y = value)}
+    />
+    <NumberField
+      label="From the left wall"
+      min="0"
+      max="10000"
+      value={house.opening_left}
+      on.change={change(it => it.house.opening_left = value)}
+    />
+    <NumberField
+      label="From the top wall"
+      min="0"
+      max="10000"
+      value={house.opening_top}
+      on.change={change(it => it.house.opening_top = value)}
+    />
   </fieldset>
   <fieldset>
     <legend>"The room below"</legend>
-    <label>
-      "Left wall to right"
-      <input
-        type="number"
-        min="500"
-        max="10000"
-        value={house.room_x}
-        on.change={change(it => it.house.room_x = value)}
-      />
-    </label>
-    <label>
-      "Top wall to bottom"
-      <input
-        type="number"
-        min="500"
-        max="10000"
-        value={house.room_y}
-        on.change={change(it => it.house.room_y = value)}
-      />
-    </label>
+    <NumberField
+      label="Left wall to right"
+      min="500"
+      max="10000"
+      value={house.room_x}
+      on.change={change(it => it.house.room_x = value)}
+    />
+    <NumberField
+      label="Top wall to bottom"
+      min="500"
+      max="10000"
+      value={house.room_y}
+      on.change={change(it => it.house.room_y = value)}
+    />
   </fieldset>
 }
 
 view StepFields(design: Design) {
   <fieldset>
     <legend>"Steps"</legend>
-    <label>
-      "Number of rises"
-      <input
-        type="number"
-        min="3"
-        max="30"
-        value={design.rise_count}
-        on.change={change(it => it.rise_count = value)}
-      />
-    </label>
-    <label>
-      "Width"
-      <input
-        type="number"
-        min="550"
-        max="1500"
-        value={design.width}
-        on.change={change(it => it.width = value)}
-      />
-    </label>
+    <NumberField
+      label="Number of rises"
+      min="3"
+      max="30"
+      value={design.rise_count}
+      on.change={change(it => it.rise_count = value)}
+    />
+    <NumberField
+      label="Width"
+      min="550"
+      max="1500"
+      value={design.width}
+      on.change={change(it => it.width = value)}
+    />
     if design.route.has_inner_edge() {
-      <label>
-        "Walking line, from the inner edge"
-        <input
-          type="number"
-          min="200"
-          max="500"
-          placeholder="middle"
-          value={design.inset}
-          on.change={change(it => it.inset = value)}
-        />
-      </label>
+      <NumberField
+        label="Walking line, from the inner edge"
+        min="200"
+        max="500"
+        placeholder="middle"
+        value={design.inset}
+        on.change={change(it => it.inset = value)}
+      />
     }
     if not design.route.turns.is_empty() {
       <label>
@@ -190,16 +157,13 @@ view RouteFields(route: Route) {
   <fieldset tabindex="-1">
     <legend>"From the foot up"</legend>
     for index, length in route.flights key index {
-      <label>
-        "Flight {index + 1}"
-        <input
-          type="number"
-          min="0"
-          max="10000"
-          value={length}
-          on.change={workshop.set_route(route.with_flight(index, value))}
-        />
-      </label>
+      <NumberField
+        label="Flight {index + 1}"
+        min="0"
+        max="10000"
+        value={length}
+        on.change={workshop.set_route(route.with_flight(index, value))}
+      />
       if route.turns.get(index) is some(hand) {
         <TurnRow
           index={index}
@@ -226,16 +190,13 @@ view RouteFields(route: Route) {
         for edge in Edge.all { <option value={edge.name}>{edge.name}</option> }
       </select>
     </label>
-    <label>
-      "Along that edge"
-      <input
-        type="number"
-        min="-10000"
-        max="10000"
-        value={route.offset}
-        on.change={change(it => it.route.offset = value)}
-      />
-    </label>
+    <NumberField
+      label="Along that edge"
+      min="-10000"
+      max="10000"
+      value={route.offset}
+      on.change={change(it => it.route.offset = value)}
+    />
   </fieldset>
 }
 
@@ -267,36 +228,27 @@ view StringFields(strings: Strings) {
         on.change={change(it => it.strings.is_on = checked)}
       />
     </label>
-    <label>
-      "String thickness"
-      <input
-        type="number"
-        min="35"
-        max="80"
-        value={strings.thickness}
-        on.change={change(it => it.strings.thickness = value)}
-      />
-    </label>
-    <label>
-      "Housing depth"
-      <input
-        type="number"
-        min="10"
-        max="25"
-        value={strings.housing_depth}
-        on.change={change(it => it.strings.housing_depth = value)}
-      />
-    </label>
-    <label>
-      "Margin"
-      <input
-        type="number"
-        min="20"
-        max="100"
-        value={strings.margin}
-        on.change={change(it => it.strings.margin = value)}
-      />
-    </label>
+    <NumberField
+      label="String thickness"
+      min="35"
+      max="80"
+      value={strings.thickness}
+      on.change={change(it => it.strings.thickness = value)}
+    />
+    <NumberField
+      label="Housing depth"
+      min="10"
+      max="25"
+      value={strings.housing_depth}
+      on.change={change(it => it.strings.housing_depth = value)}
+    />
+    <NumberField
+      label="Margin"
+      min="20"
+      max="100"
+      value={strings.margin}
+      on.change={change(it => it.strings.margin = value)}
+    />
     <p class="note">
       "The width is clear between the strings. The margin is from a housing to the string's edge."
     </p>
@@ -309,16 +261,13 @@ view StringFields(strings: Strings) {
         on.change={change(it => it.strings.is_head_cut = checked)}
       />
     </label>
-    <label>
-      "Below the upper floor"
-      <input
-        type="number"
-        min="0"
-        max="300"
-        value={strings.below_floor}
-        on.change={change(it => it.strings.below_floor = value)}
-      />
-    </label>
+    <NumberField
+      label="Below the upper floor"
+      min="0"
+      max="300"
+      value={strings.below_floor}
+      on.change={change(it => it.strings.below_floor = value)}
+    />
     if cut_level(workshop.layout) is some(height) {
       <p class="note head-cut">{wording.head_cut(workshop.current, height)}</p>
     }
@@ -328,59 +277,44 @@ view StringFields(strings: Strings) {
 view LimitFields(limits: Limits) {
   <fieldset>
     <legend>"At least"</legend>
-    <label>
-      "Headroom"
-      <input
-        type="number"
-        min="0"
-        max="3000"
-        value={limits.headroom}
-        on.change={change(it => it.limits.headroom = value)}
-      />
-    </label>
-    <label>
-      "Depth at the inner end"
-      <input
-        type="number"
-        min="0"
-        max="3000"
-        value={limits.inner_end}
-        on.change={change(it => it.limits.inner_end = value)}
-      />
-    </label>
-    <label>
-      "Going on the walking line"
-      <input
-        type="number"
-        min="0"
-        max="3000"
-        value={limits.going}
-        on.change={change(it => it.limits.going = value)}
-      />
-    </label>
-    <label>
-      "Floor in front of step 1"
-      <input
-        type="number"
-        min="0"
-        max="3000"
-        value={limits.floor_at_foot}
-        on.change={change(it => it.limits.floor_at_foot = value)}
-      />
-    </label>
+    <NumberField
+      label="Headroom"
+      min="0"
+      max="3000"
+      value={limits.headroom}
+      on.change={change(it => it.limits.headroom = value)}
+    />
+    <NumberField
+      label="Depth at the inner end"
+      min="0"
+      max="3000"
+      value={limits.inner_end}
+      on.change={change(it => it.limits.inner_end = value)}
+    />
+    <NumberField
+      label="Going on the walking line"
+      min="0"
+      max="3000"
+      value={limits.going}
+      on.change={change(it => it.limits.going = value)}
+    />
+    <NumberField
+      label="Floor in front of step 1"
+      min="0"
+      max="3000"
+      value={limits.floor_at_foot}
+      on.change={change(it => it.limits.floor_at_foot = value)}
+    />
   </fieldset>
   <fieldset>
     <legend>"At most"</legend>
-    <label>
-      "Rise"
-      <input
-        type="number"
-        min="0"
-        max="3000"
-        value={limits.rise}
-        on.change={change(it => it.limits.rise = value)}
-      />
-    </label>
+    <NumberField
+      label="Rise"
+      min="0"
+      max="3000"
+      value={limits.rise}
+      on.change={change(it => it.limits.rise = value)}
+    />
   </fieldset>
   <p class="note">"These limits are your own. The page doesn't know the building regulations."</p>
 }
