@@ -1,3 +1,4 @@
+import ../rules/survey
 import ./polygon
 
 fn rounded(line: [Vector]) -> List<(Int, Int)> {
@@ -36,8 +37,6 @@ table Stride | run: F64 {
   long       | 2000.0
 }
 
-fn pieces_of(line: [Vector]) -> List<Segment> { polygon.sides(line)[..line.size - 1] }
-
 fn climb(strides: [(Stride, u8)]) -> List<Vector> {
   var points: List<Vector> = [Vector {}]
   for (stride, rise) in strides + [(Stride.usual, u8(150))] {
@@ -53,7 +52,7 @@ test "an incline keeps its margin, however its points bend" (
 ) {
   (points, margin) = (climb(strides), 20.0 + F64(extra % 81))
   line = over(points, margin)
-  pieces = pieces_of(line)
+  pieces = survey.pieces(line)
   expect pieces.all(piece => piece.to.x >= piece.from.x and piece.to.y >= piece.from.y)
   for point in points {
     gap = pieces.map(piece => piece.distance_to(point)).min() else panic("it has a piece")
@@ -77,7 +76,7 @@ test "edges keep their margin and meet, wherever they're parted" (strides: FewSt
     lower = edges_between(top, bottom, start, joint)
     upper = edges_between(top, bottom, joint, end)
     for (below, above) in [(lower.0, upper.0), (lower.1, upper.1)] {
-      for piece in pieces_of(below) + pieces_of(above) {
+      for piece in survey.pieces(below) + survey.pieces(above) {
         expect points.all(point => piece.distance_to(point) >= margin - polygon.hair)
       }
 

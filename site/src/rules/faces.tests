@@ -1,6 +1,5 @@
 import ./design { Strings }
-import ./route { Route }
-import ./samples { Choices }
+import ./samples { Choices, with_flights }
 import ./stair { set_out }
 import ./survey
 
@@ -10,10 +9,6 @@ fn lengths(design: Design) -> List<Text> {
   faces(design).map(face => "{face.name.text()} {polygon.round(face.length)}")
 }
 
-fn with_flights(flights: [Int], turns: [Hand]) -> Design {
-  Design { ..samples.quarter_turn_with_strings(), route: Route(:right, 50, flights, turns) }
-}
-
 expect lengths(Design {}).is_empty()
 expect lengths(samples.straight_with_strings()) == ["Left 1 3250", "Right 1 3250"]
 
@@ -21,16 +16,16 @@ expect lengths(samples.quarter_turn_with_strings())
   == ["Left 1 1950", "Right 1 1100", "Left 2 2650", "Right 2 1800"]
 
 test "a side with no length has no string, and the one beside it is cut square" {
-  design = with_flights([0, 1800], [:right])
+  design = with_flights([0, 1800])
   expect lengths(design) == ["Left 1 850", "Left 2 2650", "Right 2 1800"]
   expect faces(design).map(face => face.lower) == [:square, :outer_mitre, :square]
-  expect lengths(with_flights([0, 0], [:left])) == ["Right 1 850", "Right 2 850"]
+  expect lengths(with_flights([0, 0], turns: [:left])) == ["Right 1 850", "Right 2 850"]
 }
 
 test "between two turns, a face is on the outside of both, of one, or of neither" {
-  expect lengths(with_flights([500, 100, 700], [:right, :right]))[2..4]
+  expect lengths(with_flights([500, 100, 700], turns: [:right, :right]))[2..4]
     == ["Left 2 1800", "Right 2 100"]
-  expect lengths(with_flights([500, 100, 700], [:right, :left]))[2..4]
+  expect lengths(with_flights([500, 100, 700], turns: [:right, :left]))[2..4]
     == ["Left 2 950", "Right 2 950"]
 }
 

@@ -56,11 +56,7 @@ test "tongues join on an inner mitre, and leave a notch at an outer one" {
 
 test "a front edge that's in line with a face isn't housed" {
   // With no lower flight, step 1's front edge leads straight on into Right 2's face.
-  design = Design {
-    ..samples.quarter_turn_with_strings(),
-    route: Route(:right, 50, [0, 1800], [:right]),
-  }
-
+  design = samples.with_flights([0, 1800])
   expect listed(design, 1)[1].starts_with("Right 2: 0-")
   expect_tongues(design)
 }

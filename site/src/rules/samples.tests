@@ -66,6 +66,11 @@ pub fn quarter_turn_with_strings() -> Design {
   Design { route: Route(:right, 50, [1100, 1800], [:right]), strings: Strings { is_on: true } }
 }
 
+// That design, with other flights and turns.
+pub fn with_flights(flights: [Int], turns: [Hand] = [:right]) -> Design {
+  Design { ..quarter_turn_with_strings(), route: Route(:right, 50, flights, turns) }
+}
+
 // The same stair, with its strings cut level this far below the upper floor.
 pub fn cut_below(design: Design, below_floor: BelowFloor) -> Design {
   Design { ..design, strings: Strings { ..design.strings, is_head_cut: true, below_floor } }

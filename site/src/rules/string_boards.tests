@@ -47,8 +47,7 @@ test "a string that's cut has the smallest board round what's left" {
 }
 
 test "a mitre's line stops at the cut" {
-  route = Route(:right, 50, [2800, 100], [:right])
-  it = blanks(set_out(cut_below(Design { ..samples.quarter_turn_with_strings(), route }, 100)))[3]
+  it = blanks(set_out(cut_below(samples.with_flights([2800, 100]), 100)))[3]
   expect it.mitre_lines(50).map(line => line[1]) == [it.place(Vector(50.0, 2683.0))]
 }
 

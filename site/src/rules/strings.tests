@@ -1,4 +1,3 @@
-import ../geometry/vector { Segment }
 import ./checks
 import ./design { BelowFloor, Design, House, Strings, Timber }
 import ./route { Route }
@@ -6,10 +5,8 @@ import ./samples { Choices, cut_below }
 import ./stair { set_out }
 import ./survey
 
-fn pieces(edge: [Vector]) -> List<Segment> { survey.sides(edge)[..edge.size - 1] }
-
 fn gap(edge: [Vector], housing: Housing) -> F64 {
-  gaps = pieces(edge)
+  gaps = survey.pieces(edge)
       .flat_map(piece => housing.outline().map(corner => survey.distance(piece, corner)))
     + edge.flat_map(
       bend => survey.sides(housing.outline()).map(side => survey.distance(side, bend))
@@ -40,8 +37,7 @@ test "a quarter turn's steps are housed in the lower strings up to 6, and the up
 }
 
 test "a string is straight along square steps, though their rises differ" {
-  route = Route(:right, 50, [2500, 2500], [:right])
-  design = Design { ..samples.quarter_turn_with_strings(), route, rise_count: 23, spread: 0 }
+  design = Design { ..samples.with_flights([2500, 2500]), rise_count: 23, spread: 0 }
   string = develop(set_out(design))[0]
   expect (string.top + string.bottom).all(bend => not (100.0 < bend.x < 2200.0))
 }
@@ -60,13 +56,8 @@ test "edges keep their margin round a tight well" (seed: Int, strings: Strings, 
 
 test "edges keep their margin where steps meet at the corner, or a flight is tiny" {
   (lower, upper) = (each(0, 1, 30, 1100), each(0, 1, 30, 1800))
-  route = Route(:right, 50, [lower, upper], [:right])
-  expect_sound_edges(Design {
-    ..samples.quarter_turn_with_strings(),
-    route,
-    spread: 0,
-    rise_count: each(4, 15),
-  })
+  design = samples.with_flights([lower, upper])
+  expect_sound_edges(Design { ..design, spread: 0, rise_count: each(4, 15) })
 }
 
 test "a string that's too short to house anything still has a shape" {
@@ -181,7 +172,7 @@ test "a straight stair's edges are parallel, and no other pitch brings them clos
   design.strings.is_head_cut = false
   string = develop(set_out(design))[0]
   expect string.top.size == 2 and string.bottom.size == 2
-  (top, bottom) = (pieces(string.top)[0], pieces(string.bottom)[0])
+  (top, bottom) = (survey.pieces(string.top)[0], survey.pieces(string.bottom)[0])
   apart = survey.depth_past(top, bottom.from).abs()
   expect survey.depth_past(top, bottom.to).abs().is_near(apart, 0.001)
 
@@ -236,8 +227,8 @@ test "with rises that are lower than the margin, the cut is held above the upper
 }
 
 test "the lowest cut leaves every housing its margin where a flight is tiny" {
-  route = Route(:right, 50, [each(0, 1, 2800), each(0, 1, 30, 100)], [:right])
-  design = Design { ..samples.quarter_turn_with_strings(), route, spread: each(0, 6) }
+  (lower, upper) = (each(0, 1, 2800), each(0, 1, 30, 100))
+  design = Design { ..samples.with_flights([lower, upper]), spread: each(0, 6) }
   expect_sound_edges(cut_below(design, 300))
   expect_cut_from_whole(cut_below(design, 300))
 }

@@ -30,6 +30,9 @@ pub fn sides(outline: [Vector]) -> List<Segment> {
   List.filled_by(outline.size, i => Segment(outline[i], outline.get(i + 1) else outline[0]))
 }
 
+// The straight pieces of a line that doesn't close.
+pub fn pieces(line: [Vector]) -> List<Segment> { sides(line)[..line.size - 1] }
+
 // A ray from a point that's inside crosses the outline an odd number of times.
 pub fn is_inside(outline: [Vector], point: Vector) -> Bool {
   crossings = sides(outline).count(side => {

@@ -26,3 +26,18 @@ pub fn points_of(path: Str) -> List<Vector> {
   numbers = path.split(' ').list().filter_map(word => word.to_float())
   List.filled_by(numbers.size / 2, i => Vector(numbers[2 * i], numbers[2 * i + 1]))
 }
+
+pub fn attribute_of(tab: BrowserTab, selector: Str, name: Str) -> Text {
+  tab.attribute(css(selector), name) else panic("{selector} has no {name}")
+}
+
+// The points of a path that's on the page.
+pub fn drawn(tab: BrowserTab, selector: Str) -> List<Vector> {
+  points_of(attribute_of(tab, selector, "d"))
+}
+
+// The points of each path of one color in a template.
+pub fn drawn_in(file: Str, color: Str) -> List<List<Vector>> {
+  lines = file.lines().filter(line => line.contains("stroke=\"{color}\""))
+  lines.map(line => points_of(line.split('"').list()[1]))
+}

@@ -6,7 +6,7 @@ import ../rules/stair { set_out }
 import ../rules/string_boards
 import ../rules/survey
 import ../rules/treads { treads_of }
-import ./helpers { open_with, points_of }
+import ./helpers { attribute_of, drawn, open_with, points_of }
 import ./shape_drawing { Paper }
 import ./string_drawing
 import ./tread_drawing
@@ -38,7 +38,8 @@ fn expect_clear(figures: [List<Vector>], others: [List<Vector>]) {
 }
 
 fn drawn_caption(tab: BrowserTab, target: Str) -> List<Vector> {
-  points = points_of(drawn(tab, target, "transform").replace("(", " ").replace(")", " ") + " 0")
+  points =
+    points_of(attribute_of(tab, target, "transform").replace("(", " ").replace(")", " ") + " 0")
   angle = points[1].x.to_radians()
   inked(tab.texts(css(target))[0], points[0], Vector(angle.cos(), angle.sin()))
 }
@@ -52,9 +53,7 @@ test "the first design's figures are off the board's edges, and clear of each ot
     with test_tabs {
   tab = open_with(Design {})
   for step in [2, 6, 10] {
-    lines = ["board", "tread"].map(
-      part => points_of(tab.attribute(css("#step-{step} .{part}"), "d") else panic("it's drawn"))
-    )
+    lines = ["board", "tread"].map(part => drawn(tab, "#step-{step} .{part}"))
     expect_clear(drawn_figures(tab, step), lines)
   }
 
@@ -96,12 +95,8 @@ fn points_to(letter: Vector, own: Int, corners: [Vector], leaders: [Segment]) ->
     )
 }
 
-fn drawn(tab: BrowserTab, target: Str, attribute: Str) -> Text {
-  tab.attribute(css(target), attribute) else panic("it's drawn")
-}
-
 fn drawn_at(tab: BrowserTab, target: Str) -> Vector {
-  points_of("{drawn(tab, target, "x")} {drawn(tab, target, "y")}")[0]
+  points_of("{attribute_of(tab, target, "x")} {attribute_of(tab, target, "y")}")[0]
 }
 
 // A selector for each element of a class on a sheet.
@@ -114,8 +109,8 @@ fn each_of(tab: BrowserTab, sheet: Str, class: Str) -> List<Text> {
 
 // The letters of a sheet's table that its drawing doesn't tie to their own corners.
 fn stray_letters(tab: BrowserTab, sheet: Str) -> List<Text> {
-  corners = points_of(drawn(tab, "{sheet} :is(.tread, .sawn)", "d"))
-  leaders = each_of(tab, sheet, "leader").map(it => survey.sides(points_of(drawn(tab, it, "d")))[0])
+  corners = drawn(tab, "{sheet} :is(.tread, .sawn)")
+  leaders = each_of(tab, sheet, "leader").map(it => survey.sides(drawn(tab, it))[0])
   letters = tab.texts(css("{sheet} .letter"))
   expect letters == List.filled_by(corners.size, marks.letter)
 
@@ -127,15 +122,8 @@ fn stray_letters(tab: BrowserTab, sheet: Str) -> List<Text> {
   strays
 }
 
-fn with_flights(lower: Int, upper: Int) -> Design {
-  Design {
-    ..samples.quarter_turn_with_strings(),
-    route: Route(:right, 50, [lower, upper], [:right]),
-  }
-}
-
 test "the letters at a winder's front edge and its tongue's tip aren't swapped" with test_tabs {
-  tab = open_with(with_flights(900, 1800))
+  tab = open_with(samples.with_flights([900, 1800]))
   rows = tab.texts(css("#step-5 td")).chunks(5).map(row => row[..4].join(" "))
   expect tab.texts(css("#step-5 header p")) == ["1317 × 398 × 40"]
   expect rows.size == 9 and rows[2..4] == ["C 1302 268 152.1°", "D 1317 282 90.0°"]
@@ -143,7 +131,7 @@ test "the letters at a winder's front edge and its tongue's tip aren't swapped" 
 }
 
 test "the letters at a deep tongue aren't swapped" with test_tabs {
-  var design = with_flights(1200, 1800)
+  var design = samples.with_flights([1200, 1800])
   design.strings.housing_depth = 25
   tab = open_with(design)
   rows = tab.texts(css("#step-7 td")).chunks(5).map(row => row[..3].join(" "))

@@ -1,7 +1,7 @@
 import test_tabs { css, open_tab }
 import ../rules/samples
 import ../rules/stair { set_out }
-import ./helpers { open_with, points_of }
+import ./helpers { drawn, open_with, points_of }
 
 test "from the front, the room is as on the plan, and from behind it's the other way round" {
   stair = set_out(samples.straight())
@@ -17,10 +17,10 @@ test "from the front, the room is as on the plan, and from behind it's the other
 
 test "the slider turns the model" with test_tabs {
   tab = open_tab("/")
-  first_step = css("#model [data-step='1']")
-  before = tab.attribute(first_step, "d")
+  first_step = "#model [data-step='1']"
+  before = drawn(tab, first_step)
   tab.type("Walk round it", "120")
-  expect tab.attribute(first_step, "d") != before and tab.count(css("#model .tread")) == 14
+  expect drawn(tab, first_step) != before and tab.count(css("#model .tread")) == 14
 }
 
 test "the near string is drawn over the steps, and the far one behind them" {

@@ -1,5 +1,5 @@
 import test_tabs { css, open_tab }
-import ./helpers { points_of }
+import ./helpers { drawn }
 
 with test_tabs
 
@@ -16,16 +16,15 @@ test "the plan numbers the steps, and dimensions the flights" {
 
 test "the strings are drawn beside the steps, which stay where they were" {
   tab = open_tab("/")
-  first_step = tab.attribute(css("#plan [data-step='1']"), "d") else panic("it's drawn")
+  first_step = drawn(tab, "#plan [data-step='1']")
   expect tab.count(css("#plan .string")) == 0
   tab.click("Stair")
   tab.click("Strings")
   expect tab.count(css("#plan .string")) == 4
-  expect tab.attribute(css("#plan [data-step='1']"), "d") == first_step
+  expect drawn(tab, "#plan [data-step='1']") == first_step
 
   // The room's 3600 fill 476 of the sheet.
-  drawn = tab.attribute(css("#plan [data-string='Right 1']"), "d") else panic("it's drawn")
-  box = polygon.bounds(points_of(drawn))
+  box = polygon.bounds(drawn(tab, "#plan [data-string='Right 1']"))
   expect (box.extent() * 3600.0 / 476.0 - Vector(50.0, 1150.0)).length() < 0.2
-  expect box.low.x == points_of(first_step)[1].x
+  expect box.low.x == first_step[1].x
 }

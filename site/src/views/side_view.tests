@@ -1,7 +1,7 @@
 import test_tabs { css, open_tab }
 import ../rules/samples
 import ../rules/stair { set_out }
-import ./helpers { enter, open_with }
+import ./helpers { attribute_of, enter, open_with }
 
 test "the ceiling is one slab, which ends at the opening's edge" {
   spans = ceiling_spans(set_out(samples.straight()))
@@ -46,8 +46,8 @@ test "the buttons walk up and down the stair, as far as its ends" with test_tabs
 test "steps and the ceiling are drawn at their own heights" with test_tabs {
   tab = open_with(samples.straight())
   frame = frame_for(set_out(samples.straight()))
-  expect tab.attribute(css("#side [data-step='3']"), "d")
+  expect attribute_of(tab, "#side [data-step='3']", "d")
     == frame.shape(block(at(500.0, 0), at(750.0, 600)))
-  expect tab.attribute(css("#side .slab + .slab"), "d")
+  expect attribute_of(tab, "#side .slab + .slab", "d")
     == frame.shape(block(at(3000.0, 2400), at(3520.0, 2600)))
 }

@@ -1,7 +1,7 @@
 import test_tabs { BrowserTab, css }
 import ../geometry/polygon
 import ../rules/samples
-import ./helpers { open_with, points_of }
+import ./helpers { drawn, open_with }
 
 with test_tabs
 
@@ -37,9 +37,7 @@ test "a template has one unit to the millimeter" {
 
 test "the heavy line runs from corner A to corner B" {
   tab = open_with(samples.straight())
-  outline = tab.attribute(css("#step-1 .tread"), "d") else panic("the tread is drawn")
-  front = tab.attribute(css("#step-1 .front"), "d") else panic("its front edge is drawn")
-  expect outline.starts_with(front)
+  expect drawn(tab, "#step-1 .front") == drawn(tab, "#step-1 .tread")[..2]
 }
 
 test "a winder is drawn top side up, with the next step's edge dashed a nosing inside it" {
@@ -51,15 +49,15 @@ test "a winder is drawn top side up, with the next step's edge dashed a nosing i
   // step's back edge, 30 / sin 30° from the corner.
   expect tab.texts(css("#step-1 td")).chunks(5).map(row => row.join(" "))
     == ["A 0 0 90.0° 900", "B 900 0 60.0° 60", "C 870 52 150.0° 1005", "D 0 554 60.0° 554"]
-  expect drawn(tab, "tread") == [(0, 0), (900, 0), (870, 52), (0, 554)]
-  expect drawn(tab, "front") == [(0, 0), (900, 0)]
-  expect drawn(tab, "guide") == [(0, 520), (900, 0)]
+  expect on_board(tab, "tread") == [(0, 0), (900, 0), (870, 52), (0, 554)]
+  expect on_board(tab, "front") == [(0, 0), (900, 0)]
+  expect on_board(tab, "guide") == [(0, 520), (900, 0)]
 }
 
 // A line on the sheet of that winder, in millimeters along and up its board of 900.
-fn drawn(tab: BrowserTab, part: Str) -> List<(Int, Int)> {
-  board = points_of(tab.attribute(css("#step-1 .board"), "d") else panic("the board is drawn"))
-  points_of(tab.attribute(css("#step-1 .{part}"), "d") else panic("it's drawn")).map(point => {
+fn on_board(tab: BrowserTab, part: Str) -> List<(Int, Int)> {
+  board = drawn(tab, "#step-1 .board")
+  drawn(tab, "#step-1 .{part}").map(point => {
     place = (point - board[3]) * 900.0 / (board[2].x - board[3].x)
     (polygon.round(place.x), polygon.round(-place.y))
   })

@@ -1,11 +1,17 @@
 import test_tabs { BrowserTab, css, open_tab }
+import ../geometry/vector { Vector }
 import ../rules/route { Route }
 import ../rules/samples
-import ./helpers { enter, open_with, points_of, verdict }
+import ./helpers { drawn, drawn_in, enter, open_with, verdict }
 
 with test_tabs
 
-fn on_sheet(name: Str, part: Str) -> Text { css("#strings [data-string='{name}'] {part}") }
+fn sheet(name: Str) -> Text { "#strings [data-string='{name}']" }
+fn on_sheet(name: Str, part: Str) -> Text { css("{sheet(name)} {part}") }
+
+fn lengths(corners: [Vector]) -> List<Int> {
+  polygon.sides(corners).map(side => polygon.round(side.length()))
+}
 
 // Each housing's step, height, start and end.
 fn housings(tab: BrowserTab, name: Str) -> List<Text> {
@@ -27,9 +33,7 @@ test "a straight stair's strings have their sheets" {
   expect tab.texts(on_sheet("Left 1", ".corners td"))[..10]
     == ["A", "0", "90", "90.0°", "144", "B", "112", "0", "141.3°", "3978"]
 
-  [left, right] = ["Left 1", "Right 1"].map(
-    name => points_of(tab.attribute(on_sheet(name, ".sawn"), "d") else panic("it's drawn"))
-  ) else panic("there are two")
+  (left, right) = (drawn(tab, "{sheet("Left 1")} .sawn"), drawn(tab, "{sheet("Right 1")} .sawn"))
   expect left.all(one => right.any(other => samples.is_at(other, 820.0 - one.x, one.y)))
 }
 
@@ -49,9 +53,8 @@ test "a quarter turn's sheets have the tread that's housed in all four, and thei
 }
 
 test "a side with no length has no sheet" {
-  var design = samples.quarter_turn_with_strings()
-  design.route = Route(:right, 50, [0, 1800], [:right])
-  expect open_with(design).texts(css("#strings h3")) == ["Left 1", "Left 2", "Right 2"]
+  tab = open_with(samples.with_flights([0, 1800]))
+  expect tab.texts(css("#strings h3")) == ["Left 1", "Left 2", "Right 2"]
 }
 
 test "the sheets come with the switch, say what's wrong with a string, and are printed" {
@@ -81,15 +84,8 @@ test "a string's template has its outline and its housings, at full size" {
   expect file.name == "string-right-1.svg" and text.contains("<title>Right 1</title>")
   expect text.contains(`width="4339mm" height="307mm" viewBox="-10 -10 4339 307"`)
 
-  [outlines, slots] = ["black", "blue"].map(color => {
-    lines = text.lines().filter(line => line.contains("stroke=\"{color}\""))
-    lines.map(
-      line => polygon.sides(points_of(line.split('"').list()[1]))
-        .map(side => polygon.round(side.length()))
-    )
-  }) else panic("there are two")
-
-  expect outlines == [[251, 4162, 366, 3978, 144]]
+  expect drawn_in(text, "black").map(lengths) == [[251, 4162, 366, 3978, 144]]
+  slots = drawn_in(text, "blue").map(lengths)
   expect slots.size == 13 and slots[12] == [250, 40, 250, 40]
   expect slots[..12].all(slot => slot == [280, 40, 280, 40])
 }
@@ -154,18 +150,14 @@ test "a cut string's drawing and template have the same shape, on the same board
   tab.click("Full-size template of Left 1")
   text = tab.downloads()[0].text()
   expect text.contains(`width="4245mm" height="307mm"`)
-  line = text.lines().first_where(it => it.contains(`stroke="black"`)) else panic("it's drawn")
-  full_size = points_of(line.split('"').list()[1])
-  expect polygon.sides(full_size).map(side => polygon.round(side.length()))
-    == [144, 3978, 215, 189, 3920, 251]
+  full_size = drawn_in(text, "black")[0]
+  expect lengths(full_size) == [144, 3978, 215, 189, 3920, 251]
 
-  [drawn, board] = [".sawn", ".board"].map(
-    part => points_of(tab.attribute(on_sheet("Left 1", part), "d") else panic("it's drawn"))
-  ) else panic("there are two")
+  (sawn, board) = (drawn(tab, "{sheet("Left 1")} .sawn"), drawn(tab, "{sheet("Left 1")} .board"))
   scale = (board[1].x - board[0].x) / 4225.0
-  expect drawn.size == 6
+  expect sawn.size == 6
   for i, corner in full_size {
-    expect samples.is_at(drawn[i] - board[0], corner.x * scale, corner.y * scale)
+    expect samples.is_at(sawn[i] - board[0], corner.x * scale, corner.y * scale)
   }
 }
 

@@ -4,13 +4,7 @@ import ../rules/design { Design, House, Strings }
 import ../rules/route { Route }
 import ../rules/samples { Choices, is_at }
 import ../rules/stair { set_out }
-import ./helpers { open_with, points_of }
-
-fn drawn_in(file: Str, color: Str) -> List<Vector> {
-  line = file.lines().first_where(it => it.contains("stroke=\"{color}\""))
-    else panic("nothing is drawn in {color}")
-  points_of(line.split('"').list()[1])
-}
+import ./helpers { drawn_in, open_with }
 
 test "a winder's template is top side up, whichever way the stair turns" with test_tabs {
   // Its front edge is at the bottom. The wide end is on the left if the turn is to the right.
@@ -22,7 +16,7 @@ test "a winder's template is top side up, whichever way the stair turns" with te
   tab = open_with(design)
   tab.click("Full-size template of step 1")
   file = tab.downloads()[0].text()
-  corners = drawn_in(file, "black")
+  corners = drawn_in(file, "black")[0]
   expect corners.size == 3 and file.contains("<title>Step 1</title>")
   for (x, y) in [(0.0, 520.0), (900.0, 520.0), (wide_end, 520.0 - 519.6)] {
     expect corners.any(corner => is_at(corner, x, y))
@@ -35,9 +29,9 @@ test "every template has its tread and its board, at full size" (choices: Choice
       (Template.of_tread(tread).svg(), tread.shape.board.length + 20, tread.shape.board.width + 20)
     expect file.contains("width=\"{length}mm\" height=\"{width}mm\"")
     expect file.contains("viewBox=\"-10 -10 {length} {width}\"") and not file.contains("transform")
-    expect drawn_in(file, "silver") == tread.shape.board.bounds().corners()
+    expect drawn_in(file, "silver")[0] == tread.shape.board.bounds().corners()
 
-    drawn = drawn_in(file, "black")
+    drawn = drawn_in(file, "black")[0]
     expect drawn.size == tread.shape.corners.size
     for i, corner in drawn { expect (corner - tread.shape.corners[i]).length() < 0.01 }
   }
@@ -49,7 +43,7 @@ test "a template can be laid on its step in the plan, without turning it over" (
   stair = set_out(design)
   for i, tread in treads.treads_of(stair) {
     (on_plan, drawn) =
-      (polygon.tidy(stair.steps[i].outline), drawn_in(Template.of_tread(tread).svg(), "black"))
+      (polygon.tidy(stair.steps[i].outline), drawn_in(Template.of_tread(tread).svg(), "black")[0])
     expect drawn.size == on_plan.size
 
     // Each is seen from its first corner, looking toward the same far one.
@@ -94,7 +88,6 @@ test "a string's template has a red line at each of its mitres" with test_tabs {
   expect between_turns.contains(`d="M 46.8 318.61 L 159.8 18.22 Z" stroke="red"`)
   expect between_turns.contains(`d="M 1863.1 318.61 L 1977.08 15.63 Z" stroke="red"`)
   for (file, housings, mitres) in [(between_turns, 4, 2), (lowest, 5, 1)] {
-    expect file.lines().count(line => line.contains(`stroke="blue"`)) == housings
-    expect file.lines().count(line => line.contains(`stroke="red"`)) == mitres
+    expect drawn_in(file, "blue").size == housings and drawn_in(file, "red").size == mitres
   }
 }
