@@ -40,7 +40,7 @@ test "a file that isn't a stair is refused, and the design stays" {
 }
 
 test "a file opens if it's whole, and not if any measurement is missing" (choices: Choices) {
-  design = Design { ..choices.design(), strings: choices.strings }
+  design = choices.design()
   expect read_design(json.encode(design)) == design
 
   // A walking line in the middle, and fanning that's left to the page, are saved as no field.

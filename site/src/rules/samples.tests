@@ -95,15 +95,21 @@ pub data Choices {
 }
 
 // Hardly any of the stairs that the page accepts are like a real one, so a test that calls this is
-// run on one of each kind.
-pub fn Choices.design(self) -> Design { each(@as_chosen(), lifelike(@seed)) }
+// run on one of each kind. Both have the strings that were chosen, which may be off.
+pub fn Choices.design(self) -> Design {
+  each(@as_chosen(), Design { ..lifelike(@seed), strings: @strings })
+}
 
-// The same two stairs, with their strings on.
+// The same two stairs, with their strings switched on or off.
 pub fn Choices.with_strings(self) -> Design {
   Design { ..@design(), strings: Strings { ..@strings, is_on: true } }
 }
 
-pub fn Choices.as_chosen(self) -> Design {
+pub fn Choices.without_strings(self) -> Design {
+  Design { ..@design(), strings: Strings { ..@strings, is_on: false } }
+}
+
+fn Choices.as_chosen(self) -> Design {
   bends = [@second, @third].filter_map(bend => bend)
   lengths = [Int(@first)] + bends.map(bend => Int(bend.1))
   Design {
@@ -115,6 +121,7 @@ pub fn Choices.as_chosen(self) -> Design {
     spread: @spread,
     timber: @timber,
     limits: @limits,
+    strings: @strings,
   }
 }
 

@@ -275,7 +275,8 @@ test "the cut changes no step or tread, and with strings off changes nothing" (
   choices: Choices,
   below: BelowFloor,
 ) {
-  design = Design { ..choices.design(), strings: Strings { ..choices.strings, is_head_cut: false } }
+  var design = choices.design()
+  design.strings.is_head_cut = false
   (whole, cut) = (set_out(design), set_out(cut_below(design, below)))
   expect cut.rises == whole.rises and cut.steps == whole.steps
   expect treads.treads_of(cut) == treads.treads_of(whole)

@@ -51,7 +51,7 @@ test "the grain can be kept along the front edge, at some cost in timber" {
 }
 
 test "each tread fits its board, and no board at another angle is smaller" (choices: Choices) {
-  stair = set_out(choices.design())
+  stair = set_out(choices.without_strings())
   for step in stair.steps {
     (board, corners) = (tread_of(stair, step).shape.board, nosed_outline(stair, step))
     edges = board.bounds()
@@ -122,7 +122,7 @@ test "a winder's strip still reaches the string when the going is just over 300"
 }
 
 test "a tread is what's seen of its step, and a nosing's depth of the next" (choices: Choices) {
-  stair = set_out(choices.design())
+  stair = set_out(choices.without_strings())
   expect_whole_strips(stair, longest_horn(stair))
 }
 
@@ -181,7 +181,7 @@ fn longest_horn(stair: Stair) -> F64 {
 }
 
 test "all that a tread gains is one strip along its back edge" (choices: Choices) {
-  expect_one_strip(choices.design())
+  expect_one_strip(choices.without_strings())
 }
 
 test "a tread gains one strip in a tight half turn, where the next step curls back" {
@@ -221,7 +221,7 @@ test "a tread that's as sharp as a needle keeps its tip" {
 }
 
 test "a tread's marks lead round it as it lies on the plan, and span its board" (choices: Choices) {
-  stair = set_out(choices.design())
+  stair = set_out(choices.without_strings())
   for i, tread in treads_of(stair) {
     (on_plan, marks) =
       (survey.sides(polygon.tidy(nosed_outline(stair, stair.steps[i]))), marks_of(tread.shape))

@@ -142,7 +142,7 @@ test "the letters at a deep tongue aren't swapped" with test_tabs {
 test "on any tread or string, each letter points to its own corner, and none is covered" (
   choices: Choices,
 ) {
-  stair = set_out(Design { ..choices.design(), strings: choices.strings })
+  stair = set_out(choices.design())
   for tread in treads_of(stair) {
     expect_legible(tread.shape, tread_drawing.paper_for(tread.shape.board), [])
   }

@@ -24,7 +24,7 @@ test "a winder's template is top side up, whichever way the stair turns" with te
 }
 
 test "every template has its tread and its board, at full size" (choices: Choices) {
-  for tread in treads.treads_of(set_out(choices.design())) {
+  for tread in treads.treads_of(set_out(choices.without_strings())) {
     (file, length, width) =
       (Template.of_tread(tread).svg(), tread.shape.board.length + 20, tread.shape.board.width + 20)
     expect file.contains("width=\"{length}mm\" height=\"{width}mm\"")
@@ -38,7 +38,7 @@ test "every template has its tread and its board, at full size" (choices: Choice
 }
 
 test "a template can be laid on its step in the plan, without turning it over" (choices: Choices) {
-  var design = choices.design()
+  var design = choices.without_strings()
   design.timber.nosing = 0
   stair = set_out(design)
   for i, tread in treads.treads_of(stair) {
