@@ -111,7 +111,9 @@ test "nobody on the walking line has less headroom than their step is given" (ch
   expect_clear_walk(choices.design())
 }
 
-test "nor in a tight half turn, wherever the opening's edge crosses its well" (seed: Int) {
+test "a tight half turn's headroom isn't overstated, wherever the opening's edge crosses its well" (
+  seed: Int,
+) {
   var design = samples.tight_half_turn(seed)
   (well, spare) = (design.route.flights[1], design.house.opening_y - design.width)
 

@@ -112,7 +112,7 @@ test "a strip that just reaches a corner of the well has no whisker beyond it" {
   expect marks_of(tread.shape).map(mark => mark.degrees) == [23.4, 66.6, 90.0, 90.0, 270.0]
 }
 
-test "a winder's strip still reaches the string when the going is just over 300" {
+test "a winder's strip runs on to the string, under a front edge that meets it at a slant" {
   // The goings are 299.9 and 300.1. Step 8's front edge meets the inner string at 27°, so the strip
   // under it runs on for about two nosings.
   (lowest, board_length) = each((1064, 1191), (1066, 1190))

@@ -46,7 +46,7 @@ test "adding and removing turns keeps the length of the walking line" {
   expect flights(tab) == ["3668"] and tab.count(css("#plan .tapered")) == 0
 }
 
-test "a flight between two turns keeps room for the strings" {
+test "a flight between two turns is never shorter than 100" {
   tab = open_tab("/")
   tab.click("Stair")
   tab.click("Add a turn")

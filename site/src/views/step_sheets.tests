@@ -35,7 +35,7 @@ test "a template has one unit to the millimeter" {
   expect file.text().contains(`d="M 0 250 L 800 250 L 800 0 L 0 0 Z" stroke="black"`)
 }
 
-test "the heavy line runs from corner A to corner B" {
+test "without strings, the heavy line runs from corner A to corner B" {
   tab = open_with(samples.straight())
   expect drawn(tab, "#step-1 .front") == drawn(tab, "#step-1 .tread")[..2]
 }
