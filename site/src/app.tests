@@ -5,9 +5,42 @@ import ./rules/route { Route }
 import ./rules/samples
 import ./rules/stair { set_out }
 import ./rules/survey
-import ./views/helpers { open_with, verdict }
+import ./views/helpers { enter, flights, open_with, verdict }
 
 with test_tabs
+
+test "the example in README.md runs as it's shown" {
+  set_time_limit(120s)
+  tab = open_tab("/")
+  enter(tab, "Floor to floor", 2850)
+  enter(tab, "Left to right", 2800)
+  enter(tab, "Top to bottom", 1400)
+  expect verdict(tab) == ["Step 3 is short of 2000 headroom."]
+
+  quarter_turn = css(".choice", showing: "Quarter turn right")
+  tab.click("Find a fit")
+  expect tab.is_visible("Found 1 shape that fits")
+  expect tab.has_text(quarter_turn, "15 rises of 190, going 250.0")
+  tab.click(quarter_turn)
+  expect flights(tab) == ["883", "1950"] and verdict(tab) == ["It fits."]
+
+  tab.click("Stair")
+  tab.click("Strings")
+  expect verdict(tab) == ["Left 1 and Left 2 are in the wall."]
+
+  tab.click("Find a fit")
+  tab.click(quarter_turn)
+  expect flights(tab) == ["933", "1900"] and verdict(tab) == ["It fits."]
+  expect tab.texts(css(".amount"))[2..4] == ["2076", "105"]
+
+  expect tab.texts(css(".total")) == ["18 boards, 8.85 m², 0.397 m³"]
+  boards = tab.texts(css("#list td > span")).chunks(6).map(row => "{row[0]}: {row[5]}")
+  expect boards.has("6: 1337 × 444") and boards.has("Left 2: 3449 × 477 × 50")
+
+  tab.click("Full-size template of step 6")
+  file = tab.downloads()[0]
+  expect file.name == "step-6.svg" and file.text().contains(`width="1357mm" height="464mm"`)
+}
 
 test "a printout has the drawings and the verdict, and none of the controls" {
   tab = open_tab("/")
